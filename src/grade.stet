@@ -1,0 +1,80 @@
+// What a mill buys, and what it pays for a log.
+import ./profile { Cm, Mm }
+import ./stem { Stem, defect_length }
+
+pub type Euros = Decimal(2)
+pub type Price = Euros where 0 <= it <= 100_000
+
+pub type Lengths = List<Cm>
+  where it.size > 0 and it[0] > 0 and every i in 1..it.size { it[i - 1] < it[i] },
+    "must list at least one length above 0, in rising order"
+
+// A row of a price matrix. It's for tops from `top_mm` up to the next row's, and has a price for
+// each of the grade's lengths. A price of 0 means that the mill doesn't buy that size.
+pub data PriceRow { top_mm: Mm, eur_per_m3: List<Price> }
+
+pub type PriceRows = List<PriceRow>
+  where it.size > 0 and every i in 1..it.size { it[i - 1].top_mm < it[i].top_mm },
+    "must have at least one row, in rising order of top_mm"
+
+pub data Grade {
+  species: Text,
+  name: Text,
+  lengths_cm: Lengths,
+  overlength_cm: Cm = 0,                 // how much longer than a listed length a log may be
+  max_diameter_mm: Mm? = none,           // anywhere along the log
+  max_defect_cm: Map<Text, Cm> = Map(),  // a kind that isn't listed isn't allowed
+  prices: PriceRows,
+}
+  where prices.all(row => row.eur_per_m3.size == lengths_cm.size),
+    "needs one price for each length, in every row of prices"
+
+// The grade's limits, in the words of the spec, for a log that covers start..end.
+pub spec fn Grade.accepts(self, stem: Stem, start: Int, end: Int) -> Bool {
+  0 <= start < end <= stem.length
+    and (any length in @lengths_cm { length <= end - start <= length + @overlength_cm })
+    and (every cm in start..=end { stem.diameters[cm] >= @prices[0].top_mm })
+    and (every cm in start..=end {
+      stem.diameters[cm] <= (@max_diameter_mm else stem.diameters[cm])
+    })
+    and every zone in stem.zones {
+      defect_length(stem.zones, zone.kind, start, end) <= (@max_defect_cm.get(zone.kind) else 0)
+    }
+}
+
+// The listed price in cents per cubic meter: that of the last length and top that the log reaches.
+pub spec fn Grade.listed_price(self, length: Int, top: Int) -> Int {
+  column = @lengths_cm.find_last_where(listed => listed <= length) else return 0
+  row = @prices.find_last_where(each_row => each_row.top_mm <= top) else return 0
+  @prices[row].eur_per_m3[column].units
+}
+
+pub type Miss = wrong_length | too_thin | too_thick | defective | size_not_bought
+pub type Appraisal = worth(cents: Int) | misses(Miss)
+
+// Values the log start..end of this stem, rounding down to a cent, or says why it isn't of this
+// grade.
+pub fn Grade.appraise(self, stem: Stem, start: Cm, end: Cm) -> Appraisal {
+  require start <= end <= stem.length
+  spec price = @listed_price(end - start, stem.diameters[end])
+  claim (result is :worth(_)) == (@accepts(stem, start, end) and price > 0)
+  claim if result is :worth(cents) { cents == stem.volume_cm3(start, end) * price / 1_000_000 }
+
+  length = end - start
+  column =
+    @lengths_cm.find_last_where(listed => listed <= length) else return :misses(:wrong_length)
+  if length - @lengths_cm[column] > @overlength_cm { return :misses(:wrong_length) }
+
+  // A smoothed stem only tapers, so a log is thinnest at its end and thickest at its start.
+  top = stem.diameters[end]
+  row = @prices.find_last_where(each_row => each_row.top_mm <= top) else return :misses(:too_thin)
+  if @max_diameter_mm is some(limit) and stem.diameters[start] > limit {
+    return :misses(:too_thick)
+  }
+
+  if stem.excess_defect(start, end, @max_defect_cm) is not none { return :misses(:defective) }
+
+  cents_per_m3 = @prices[row].eur_per_m3[column].units
+  if cents_per_m3 == 0 { return :misses(:size_not_bought) }
+  :worth(stem.volume_cm3(start, end) * cents_per_m3 / 1_000_000)
+}
