@@ -1,6 +1,6 @@
 // What a mill buys, and what it pays for a log.
 import ./profile { Cm, Mm }
-import ./stem { Stem, defect_length }
+import ./stem { Stem, defect_length, volume_mm3 }
 
 pub type Euros = Decimal(2)
 pub type Price = Euros where 0 <= it <= 100_000
@@ -49,6 +49,18 @@ pub spec fn Grade.listed_price(self, length: Int, top: Int) -> Int {
   @prices[row].eur_per_m3[column].units
 }
 
+// The cents that the log start..end brings as this grade, or none if the mill wouldn't buy it.
+pub spec fn Grade.offer(self, stem: Stem, start: Int, end: Int) -> Int? {
+  opaque
+
+  claim if result is not none { @accepts(stem, start, end) }
+
+  if not @accepts(stem, start, end) { return none }
+  price = @listed_price(end - start, stem.diameters[end])
+  if price == 0 { return none }
+  volume_mm3(stem.diameters, start, end) / 1000 * price / 1_000_000
+}
+
 pub type Miss = wrong_length | too_thin | too_thick | defective | size_not_bought
 pub type Appraisal = worth(cents: Int) | misses(Miss)
 
@@ -56,9 +68,7 @@ pub type Appraisal = worth(cents: Int) | misses(Miss)
 // grade.
 pub fn Grade.appraise(self, stem: Stem, start: Cm, end: Cm) -> Appraisal {
   require start <= end <= stem.length
-  spec price = @listed_price(end - start, stem.diameters[end])
-  claim (result is :worth(_)) == (@accepts(stem, start, end) and price > 0)
-  claim if result is :worth(cents) { cents == stem.volume_cm3(start, end) * price / 1_000_000 }
+  claim @offer(stem, start, end) == if result is :worth(cents) { some(cents) } else { none }
 
   length = end - start
   column =

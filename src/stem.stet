@@ -33,14 +33,30 @@ fn count_defect(zones: [Zone], kind: Str, length: Cm) -> Defect {
   Defect { kind, running_cm }
 }
 
-// The volume from the butt to each centimeter, in cubic millimeters.
+// The cubic millimeters in the centimeter above `cm`, which is a cut cone. 355/113 stands for π.
+pub spec fn slice_mm3(diameters: [Mm], cm: Int) -> Int {
+  a = diameters.get(cm) else return 0
+  b = diameters.get(cm + 1) else return 0
+  (a * a + a * b + b * b) * 10 * 355 / (113 * 12)
+}
+
+pub spec fn volume_mm3(diameters: [Mm], start: Int, end: Int) -> Int {
+  range_list(start, end).sum(cm => slice_mm3(diameters, cm))
+}
+
 fn running_volumes(diameters: [Mm]) -> List<Int> {
+  require diameters.size > 0
+  claim result.size == diameters.size
+  claim every end, volume in result { volume == volume_mm3(diameters, 0, end) }
+
   var volumes: List<Int> = [0]
-  for cm in 1..diameters.size {
-    // Each centimeter is a cut cone, of 10 × π/12 × (a² + ab + b²). 355/113 is π to 7 digits.
-    a = diameters[cm - 1]
-    b = diameters[cm]
-    volumes.push(volumes[cm - 1] + (a * a + a * b + b * b) * 10 * 355 / (113 * 12))
+  for cm in 0..diameters.size - 1 {
+    invariant volumes.size == cm + 1
+    invariant every end, volume in volumes { volume == volume_mm3(diameters, 0, end) }
+
+    a = diameters[cm]
+    b = diameters[cm + 1]
+    volumes.push(volumes[cm] + (a * a + a * b + b * b) * 10 * 355 / (113 * 12))
   }
 
   volumes
@@ -58,6 +74,8 @@ pub type Stem {
   claim @length == @readings[@readings.size - 1].at
   claim @diameters.size == @length + 1 and @diameters == profile.smooth(@readings)
   claim every cm in 1..@diameters.size { @diameters[cm] <= @diameters[cm - 1] }
+  claim @running_mm3.size == @length + 1
+  claim every end, volume in @running_mm3 { volume == volume_mm3(@diameters, 0, end) }
   claim every defect in @defects { defect.is_count_of(@zones, @length) }
   claim every zone in @zones {
     any defect in @defects { defect.kind == zone.kind }
@@ -86,6 +104,7 @@ pub fn Stem.new(readings: Readings, zones: [Zone] = []) -> Stem {
 // The solid volume of start..end, rounded down to a cubic centimeter.
 pub fn Stem.volume_cm3(self, start: Cm, end: Cm) -> Int {
   require start <= end <= @length
+  claim result == volume_mm3(@diameters, start, end) / 1000
 
   (@running_mm3[end] - @running_mm3[start]) / 1000
 }
@@ -100,6 +119,11 @@ pub fn Stem.excess_defect(self, start: Cm, end: Cm, limits: Map<Text, Cm>) -> St
 
   for defect in @defects {
     affected = defect.running_cm[end] - defect.running_cm[start]
+    prove affected == defect_length(@zones, defect.kind, start, end)
+    prove if affected > 0 {
+      any zone in @zones { zone.kind == defect.kind }
+    }
+
     if affected > 0 and affected > (limits.get(defect.kind) else 0) { return defect.kind }
   }
 
