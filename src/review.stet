@@ -1,0 +1,49 @@
+// Sets the operator's cuts beside the best ones, and ranks the day's trees by what was lost.
+import cores
+import ./bucking { is_possible, is_sold, worth }
+import ./plan { Log, fits }
+import ./tree { Tree }
+
+pub type Review {
+  pub readonly tree: Tree,
+  pub readonly suggested: List<Log>,
+  pub readonly loss: Int,  // in cents
+}
+  claim fits(@suggested, @tree.stem.length, @tree.kerf)
+  claim every log in @suggested { is_sold(log, @tree.stem, @tree.grades) }
+  claim every log in @suggested {
+    @tree.grades[log.grade].accepts(@tree.stem, log.start, log.end)
+  }
+  // Following the advice never costs the operator money.
+  claim @loss == worth(@suggested) - worth(@tree.logs) and @loss >= 0
+
+pub fn Review.new(take tree: Tree) -> Review {
+  claim identical(result.tree, old tree)
+  claim every rival: List<Log> {
+    if is_possible(rival, result.tree.stem, result.tree.grades, result.tree.kerf) {
+      worth(rival) <= worth(result.suggested)
+    }
+  }
+
+  best = bucking.best_plan(tree.stem, tree.grades, tree.kerf)
+  loss = plan.value(best) - plan.value(tree.logs)
+
+  // If her own cuts are as good as any, a different plan would only look like a correction.
+  is_as_good = loss == 0 and tree.logs.all(log => log.cents > 0)
+  suggested = if is_as_good { copy tree.logs } else { best }
+  Review { tree, suggested, loss }
+}
+
+// Puts the largest losses first. Equal ones keep their order.
+pub fn rank(edit reviews: List<Review>) {
+  claim is_permutation(reviews, old reviews)
+  claim every i in 1..reviews.size { reviews[i - 1].loss >= reviews[i].loss }
+
+  reviews.sort_by(review => -review.loss)
+}
+
+pub fn review_day(trees: [Tree]) -> List<Review> {
+  var reviews = cores.map(trees, tree => Review(tree))
+  rank(edit reviews)
+  reviews
+}

@@ -1,0 +1,41 @@
+import ./helpers { pulp, sawlog, stem_of }
+import ./tree { PieceLength }
+
+const as_sawlog = 0
+const as_pulp = 1
+
+// A 910 cm cylinder, whose best logs are sawlogs of 505 and 404 cm, or of 504 and 405.
+fn cut(name: Str, logs: [(PieceLength, Size)]) -> Tree {
+  var felled = Tree(name, "pine", stem_of([(0, 200), (910, 200)]), [sawlog(), pulp()], 1)
+  for (length, grade) in logs { felled.cut_log(length, grade) }
+  felled
+}
+
+test "the loss is what the best plan would have added" {
+  review = Review(cut("1", [(500, as_pulp), (400, as_sawlog)]))
+  expect review.loss == (1427 + 1015) - (471 + 1005)
+}
+
+test "a plan that can't be beaten is suggested as it is" {
+  felled =
+    cut("1", each([(505, as_sawlog), (404, as_sawlog)], [(404, as_sawlog), (505, as_sawlog)]))
+  review = Review(felled)
+  expect review.loss == 0 and review.suggested == felled.logs
+}
+
+test "a worthless log is never suggested, even if nothing better can be cut" {
+  var felled = Tree("1", "pine", stem_of([(0, 50), (400, 40)]), [pulp()], 1)
+  felled.cut_log(300, 0)
+  review = Review(felled)
+  expect review.loss == 0 and review.suggested == []
+}
+
+test "the largest losses come first, and ties keep the day's order" {
+  reviews = review_day([
+    cut("good", [(505, as_sawlog), (404, as_sawlog)]),
+    cut("z", [(500, as_sawlog)]),
+    cut("uncut", []),
+    cut("a", [(500, as_sawlog)]),
+  ])
+  expect reviews.map(review => review.tree.name) == ["uncut", "z", "a", "good"]
+}
