@@ -1,4 +1,5 @@
 // What a mill buys, and what it pays for a log.
+import json { Json }
 import ./profile { Cm, Mm }
 import ./stem { Stem, defect_length, volume_mm3 }
 
@@ -28,6 +29,8 @@ pub data Grade {
 }
   where prices.all(row => row.eur_per_m3.size == lengths_cm.size),
     "needs one price for each length, in every row of prices"
+
+pub Grade is Json
 
 // The grade's limits, in the words of the spec, for a log that covers start..end.
 pub spec fn Grade.accepts(self, stem: Stem, start: Int, end: Int) -> Bool {
