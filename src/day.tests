@@ -1,0 +1,77 @@
+import ./helpers { pulp, sawlog }
+
+const stems = "stem,species,position_cm,diameter_mm\nA1,pine,0,200\nA1,pine,1000,180\n"
+const defects = "stem,defect,from_cm,to_cm\nA1,rot,0,30\n"
+const cuts = "stem,length_cm,grade\nA1,30,waste\nA1,500,sawlog\n"
+
+fn parse_day(stems_text: Str, defects_text: Str?, cuts_text: Str) -> List<Tree> {
+  parse(stems_text, defects_text, cuts_text, [sawlog(), pulp()], 1)
+}
+
+test "the three tables make a tree" {
+  [felled] = parse_day(stems, defects, cuts) else panic("there's one stem")
+  expect felled.name == "A1" and felled.stem.length == 1000
+  expect felled.stem.zones == [Zone { kind: "rot", from: 0, to: 30 }]
+  expect felled.logs.map(log => (log.start, log.end, log.grade)) == [(31, 531, 0)]
+  expect felled.rejects == []
+}
+
+test "a spreadsheet's habits make no difference" {
+  untidy = "\u{feff}Diameter_mm;note;Stem ;species;position_cm\r\n180;x;A1;PINE;1000\r\n;;;;\r\n 200;;a1;Pine;0\r\n"
+  felled = parse_day(
+    untidy,
+    defects.replace("rot", "Rot"),
+    cuts.replace("A1", "a1").replace("waste", "WASTE"),
+  )[0]
+  tidy = parse_day(stems, defects, cuts)[0]
+  expect felled.stem.readings == tidy.stem.readings and felled.stem.zones == tidy.stem.zones
+  expect felled.logs == tidy.logs
+}
+
+test "a stem may have no cuts, and be of a species that nobody buys" {
+  trees = parse_day(stems + "B,aspen,0,90\nB,aspen,500,60\n", none, cuts)
+  expect trees.map(felled => (felled.name, felled.logs.size, felled.grades.size))
+    == [("A1", 1, 2), ("B", 0, 0)]
+}
+
+// The message for a day in which one table has been edited.
+fn refusal(table: Table, before: Str, after: Str) -> Text {
+  texts = [(Table.stems, stems), (Table.defects, defects), (Table.cuts, cuts)].map(
+    ((each, text)) => {
+      if each == table { text.replace(before, after) } else { "{text}" }
+    }
+  )
+  _ = parse_day(texts[0], texts[1], texts[2]) catch mistake {
+    expect mistake.table == table
+    return mistake.message
+  }
+
+  "accepted"
+}
+
+test refusal {
+  :stems, stems, ""                               => "the file is empty, and needs at least its headings"
+  :stems, "A1,pine,0,200\nA1,pine,1000,180\n", "" => "there are no stems"
+  :stems, "diameter_mm", "diameter_cm"            => "there's no column diameter_mm"
+  :stems, "180", "180.5"                          => "diameter_mm: must be a whole number, on line 3"
+  :stems, "180", "-1"                             => "diameter_mm: must be 0 to 15000, on line 3"
+  :stems, "1000", "15001"                         => "position_cm: must be 0 to 15000, on line 3"
+  :stems, "180", "180,5"                          => "a row has a different number of cells than the header, on line 3"
+  :stems, "A1,pine,0", ",pine,0"                  => "line 2: a reading needs a stem and a species"
+  :stems, "pine,1000", "birch,1000"               => "line 3: stem A1 was pine, and now it's birch"
+  :stems, "pine,0", "pine,10"                     => "stem A1 has no reading at 0 cm, its butt"
+  :stems, "A1,pine,1000,180\n", ""                => "stem A1 has only one reading"
+  :stems, "1000", "0"                             => "stem A1 has two readings at 0 cm"
+  :defects, "A1,rot,0,30\n", ""                   => "accepted"
+  :defects, "A1", "A2"                            => "line 2: there are no readings for stem A2"
+  :defects, "rot", ""                             => "line 2: the defect needs a name"
+  :defects, "0,30", "30,30"                       => "line 2: from_cm must be less than to_cm"
+  :defects, "30", "1000"                          => "accepted"
+  :defects, "30", "1001"                          => "line 2: the zone ends at 1001 cm, but stem A1 is 1000 cm long"
+  :cuts, "A1,500", "A2,500"                       => "line 3: there are no readings for stem A2"
+  :cuts, "sawlog", "veneer"                       => "line 3: the price list has no pine veneer"
+  :cuts, "sawlog", ""                             => "line 3: the piece needs a grade, or the word waste"
+  :cuts, "500", "0"                               => "length_cm: must be at least 1, on line 3"
+  :cuts, "500", "969"                             => "accepted"
+  :cuts, "500", "970"                             => "line 3: with saw cuts of 1 cm, this piece ends at 1001 cm, but stem A1 is 1000 cm long"
+}
