@@ -1,0 +1,14 @@
+<style>
+text { font: 12px "Helvetica Neue", Arial, sans-serif; fill: #2b2a26 }
+polyline { fill: none }
+.page { fill: #f4f1ea }
+.card { fill: #fff; stroke: #e0dbcf }
+.heading { font-size: 16px; font-weight: bold }
+.tick { font-size: 10px; fill: #6f6a5e }
+.middle { text-anchor: middle }
+.right { text-anchor: end }
+.grid { stroke: #5c5030; stroke-opacity: 0.14 }
+.wood { fill: #efdfbd }
+.smoothed { stroke: #6b4a1f; stroke-width: 1.6 }
+.measured { stroke: #b09468; stroke-width: 0.9 }
+</style>

@@ -1,0 +1,37 @@
+// The few SVG shapes that the chart is made of. Their looks are in chart_style.html.
+import markup
+
+pub data Point { x: F64, y: F64 }
+pub data Area { left: F64, top: F64, width: F64, height: F64 }
+
+const style: Html = embed "chart_style.html"
+
+pub fn document(title: Str, width: Int, height: Int, body: Html) -> Text {
+  image: Html = """
+    <svg xmlns="http://www.w3.org/2000/svg" width="{width}" height="{height}" viewBox="0 0 {width} {height}">
+    <title>{title}</title>
+    {style}<rect class="page" width="{width}" height="{height}"/>
+    {body}</svg>
+
+    """
+  image.xml()
+}
+
+pub fn moved_down(by_pixels: Int, body: Html) -> Html {
+  "<g transform='translate(0 {by_pixels})'>\n{body}</g>\n"
+}
+
+pub fn text(class: Str, x: F64, y: F64, words: Str) -> Html {
+  "<text class='{class}' x='{pixels(x)}' y='{pixels(y)}'>{words}</text>\n"
+}
+
+pub fn rectangle(class: Str, area: Area, fill: Str? = none) -> Html {
+  "<rect class='{class}' x='{pixels(area.left)}' y='{pixels(area.top)}' width='{pixels(area.width)}' height='{pixels(area.height)}' fill='{fill}'/>\n"
+}
+
+pub fn line(class: Str, points: [Point]) -> Html {
+  listed = points.map(point => "{pixels(point.x)},{pixels(point.y)}").join(" ")
+  "<polyline class='{class}' points='{listed}'/>\n"
+}
+
+fn pixels(length: F64) -> Text { length.to_fixed(1).trim_suffix(".0") }
