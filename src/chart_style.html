@@ -11,4 +11,14 @@ polyline { fill: none }
 .wood { fill: #efdfbd }
 .smoothed { stroke: #6b4a1f; stroke-width: 1.6 }
 .measured { stroke: #b09468; stroke-width: 0.9 }
+.log { stroke: #fff; stroke-width: 1 }
+.waste { fill: #e4e1da }
+.worthless { fill: #8a8780 }
+.reject { fill: none; stroke: #e02d1b; stroke-width: 2.5 }
+.on-log { fill: #fff }
+.strong { font-weight: bold }
+.quiet { fill: #6f6a5e }
+.small { font-size: 10.5px }
+.bad { fill: #b92414 }
+.good { fill: #22733a }
 </style>

@@ -4,6 +4,7 @@ import io
 import system
 import ./chart
 import ./day
+import ./grade { Grade }
 import ./price_list
 import ./profile { Cm }
 import ./review
@@ -37,11 +38,13 @@ fn read_text(file: cli.File) -> Text {
   bytes.utf8() else Text.from_latin1(bytes)
 }
 
-fn read_day(options: Options) -> List<Tree> {
-  grades = price_list.parse(read_text(options.prices)) catch price_list.Mistake { message } {
-    fail mistake(options.prices, message)
+fn read_prices(file: cli.File) -> List<Grade> {
+  price_list.parse(read_text(file)) catch price_list.Mistake { message } {
+    fail mistake(file, message)
   }
+}
 
+fn read_day(options: Options, grades: [Grade]) -> List<Tree> {
   stems = read_text(options.stems)
   defects: Text? = if options.defects is some(file) { read_text(file) } else { none }
   cuts = read_text(options.cuts)
@@ -74,7 +77,8 @@ fn refuse_to_overwrite_input(options: Options) {
 
 fn run(options: Options) {
   refuse_to_overwrite_input(options)
-  image = chart.draw(review.review_day(read_day(options)))
+  grades = read_prices(options.prices)
+  image = chart.draw(review.review_day(read_day(options, grades)), grades)
   io.save_or_print(options.out?.path(), add => add(image)) catch e {
     fail Failure { exit_code: output_lost, message: "couldn't write the chart: {e}" }
   }

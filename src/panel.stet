@@ -1,25 +1,43 @@
-// Draws one tree: its diameter along its length.
+// Draws one tree: its diameter along its length, and under that a band for each plan.
 import markup
+import ./palette { Palette }
+import ./plan { Log }
 import ./review { Review }
 import ./stem { Stem }
 import ./svg { Area, Point }
+import ./tree { Tree }
+import ./words { euros }
 
 pub const page_width = 1200
-pub const height = 200
 
 const card_left = 16.0
 const plot_left = 84.0
 const plot_width = 900.0
 const plot_top = 56.0
 const plot_bottom = 166.0
+const band_height = 36.0
+const actual_top = 190.0
+const suggested_top = 232.0
+const text_left = 32.0
+const text_right = 1168.0
+const height_without_remarks = 282
+const remark_height = 18
 
 // What every panel of a chart shares, so that they can be compared.
-pub data Layout { longest_cm: Int }
+pub data Layout { longest_cm: Int, palette: Palette }
 
 fn Layout.x(self, cm: Int) -> F64 { plot_left + plot_width * F64(cm) / F64(@longest_cm) }
 
-pub fn draw(review: Review, place: Int, layout: Layout) -> Html {
+fn Layout.area(self, start: Int, end: Int, top: F64, height: F64) -> Area {
+  Area { left: @x(start), top, width: @x(end) - @x(start), height }
+}
+
+pub data Panel { shapes: Html, height: Int }
+
+pub fn draw(review: Review, place: Int, layout: Layout) -> Panel {
   tree = review.tree
+  remarks = tree.rejects.map(reject => words.reject_remark(tree, reject))
+  height = height_without_remarks + remark_height * remarks.size
   card = Area {
     left: card_left,
     top: 0.0,
@@ -27,12 +45,85 @@ pub fn draw(review: Review, place: Int, layout: Layout) -> Html {
     height: F64(height),
   }
 
-  Html.join([
+  var shapes = Html.join([
     svg.rectangle("card", card),
-    svg.text("heading", 32.0, 27.0, "{place}. Stem {tree.name}, {tree.species}"),
+    svg.text(
+      "heading",
+      text_left,
+      27.0,
+      "{place}. Stem {tree.name}, {tree.species}, {tree.stem.length} cm",
+    ),
+    draw_loss(review.loss),
     draw_profile(tree.stem, layout),
     draw_length_axis(layout),
+    draw_band("Cut", tree.logs, tree, actual_top, layout),
+    draw_band("Best", review.suggested, tree, suggested_top, layout),
   ])
+
+  for index, reject in tree.rejects {
+    log = tree.logs[reject.log]
+    shapes.add(svg.rectangle("reject", layout.area(log.start, log.end, actual_top, band_height)))
+    baseline = height_without_remarks + remark_height * index + 6
+    shapes.add(svg.text("bad", plot_left, F64(baseline), remarks[index]))
+  }
+
+  Panel { shapes, height }
+}
+
+fn draw_loss(cents: Int) -> Html {
+  if cents == 0 {
+    return svg.text("heading right good", text_right, 27.0, "Nothing lost")
+  }
+
+  svg.text("heading right bad", text_right, 27.0, "{euros(cents)} lost")
+}
+
+// The logs lie on a gray strip as long as the stem, which shows through where there's waste.
+fn draw_band(name: Str, logs: [Log], tree: Tree, top: F64, layout: Layout) -> Html {
+  proved require plan.fits(logs, tree.stem.length, tree.kerf)
+
+  var shapes = svg.text("strong", text_left, top + 22.0, name)
+  shapes.add(svg.rectangle("waste", layout.area(0, tree.stem.length, top, band_height)))
+  for log in logs { shapes.add(draw_log(log, tree, top, layout)) }
+
+  used = plan.lengths(logs, tree.stem.length, tree.kerf)
+  shapes.add(svg.text("heading right", text_right, top + 16.0, euros(plan.value(logs))))
+  shapes.add(
+    svg.text(
+      "small quiet right",
+      text_right,
+      top + 30.0,
+      "logs {used.logs} + saw {used.saw_cuts} + waste {used.waste} cm",
+    )
+  )
+  shapes
+}
+
+fn draw_log(log: Log, tree: Tree, top: F64, layout: Layout) -> Html {
+  grade = tree.grades[log.grade]
+  area = layout.area(log.start, log.end, top, band_height)
+  var shapes = if log.cents == 0 {
+    svg.rectangle("log worthless", area)
+  } else {
+    svg.rectangle("log", area, layout.palette.color(grade))
+  }
+
+  length = log.end - log.start
+  top_mm = tree.stem.diameters[log.end]
+  price = euros(log.cents)
+  shapes.add(label_if_room("strong", area, 15.0, ["{grade.name} {price}", grade.name, price]))
+  shapes.add(label_if_room("small", area, 29.0, [
+    "{length} cm, top {top_mm} mm",
+    "{length} cm",
+    "{length}",
+  ]))
+  svg.with_tooltip("{grade.name}, {log.start}–{log.end} cm, top {top_mm} mm, {price}", shapes)
+}
+
+// Writes the first of these wordings that fits on a log.
+fn label_if_room(class: Str, log: Area, baseline: F64, wordings: [Text]) -> Html {
+  wording = wordings.first_where(each => svg.text_width(each) + 4.0 <= log.width) else return ""
+  svg.text("on-log middle {class}", log.left + log.width / 2.0, log.top + baseline, wording)
 }
 
 fn draw_profile(stem: Stem, layout: Layout) -> Html {

@@ -1,5 +1,6 @@
 // The few SVG shapes that the chart is made of. Their looks are in chart_style.html.
 import markup
+import unicode
 
 pub data Point { x: F64, y: F64 }
 pub data Area { left: F64, top: F64, width: F64, height: F64 }
@@ -20,6 +21,11 @@ pub fn document(title: Str, width: Int, height: Int, body: Html) -> Text {
 pub fn moved_down(by_pixels: Int, body: Html) -> Html {
   "<g transform='translate(0 {by_pixels})'>\n{body}</g>\n"
 }
+
+pub fn with_tooltip(words: Str, body: Html) -> Html { "<g><title>{words}</title>\n{body}</g>\n" }
+
+// A generous guess at how wide some words are in the usual font, since only a viewer can tell.
+pub fn text_width(words: Str) -> F64 { 6.2 * F64(unicode.display_width(words)) }
 
 pub fn text(class: Str, x: F64, y: F64, words: Str) -> Html {
   "<text class='{class}' x='{pixels(x)}' y='{pixels(y)}'>{words}</text>\n"

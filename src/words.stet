@@ -1,0 +1,41 @@
+// How the chart words its amounts and remarks.
+import ./grade { Euros }
+import ./tree { Reject, Tree }
+
+pub fn euros(cents: Int) -> Text { "€{Euros.units(cents).text().with_commas()}" }
+
+test euros {
+  0       => "€0.00"
+  5       => "€0.05"
+  123_456 => "€1,234.56"
+}
+
+// Says why a log misses the grade that it was cut for, and what it's paid.
+pub fn reject_remark(tree: Tree, reject: Reject) -> Text {
+  log = tree.logs[reject.log]
+  grade = tree.grades[reject.cut_for]
+  top = tree.stem.diameters[log.end]
+  reason = match reject.miss {
+    :wrong_length => "{log.end - log.start} cm isn't one of its lengths"
+    :too_thin => "the top is {top} mm, and has to be {grade.prices[0].top_mm}"
+    :too_thick => "the butt is too thick, at {tree.stem.diameters[log.start]} mm"
+    :size_not_bought => "there's no price for {log.end - log.start} cm with a top of {top} mm"
+    :defective => {
+      kind = tree.stem.excess_defect(log.start, log.end, grade.max_defect_cm)
+        else panic("it's defective")
+      if grade.max_defect_cm.get(kind) is some(limit) and limit > 0 {
+        "it has more than {limit} cm of {kind}"
+      } else {
+        "it has {kind}"
+      }
+    }
+  }
+
+  paid = if log.cents == 0 {
+    "It's worth nothing"
+  } else {
+    "It's paid as {tree.grades[log.grade].name}"
+  }
+
+  "Log {reject.log + 1} doesn't pass as {grade.name}: {reason}. {paid}."
+}
