@@ -25,8 +25,8 @@
   },
   {
     "species": "pine", "name": "pulpwood",
-    "lengths_cm": [270], "overlength_cm": 230, "max_diameter_mm": 600,
-    "max_defect_cm": {"crook": 500, "dry branches": 500, "rot": 150},
+    "lengths_cm": [270], "overlength_cm": 290, "max_diameter_mm": 600,
+    "max_defect_cm": {"crook": 560, "dry branches": 560, "rot": 150},
     "prices": [{"top_mm": 60, "eur_per_m3": [30]}]
   },
   {
@@ -41,8 +41,8 @@
   },
   {
     "species": "spruce", "name": "pulpwood",
-    "lengths_cm": [270], "overlength_cm": 230, "max_diameter_mm": 600,
-    "max_defect_cm": {"crook": 500, "dry branches": 500},
+    "lengths_cm": [270], "overlength_cm": 290, "max_diameter_mm": 600,
+    "max_defect_cm": {"crook": 560, "dry branches": 560},
     "prices": [{"top_mm": 70, "eur_per_m3": [32]}]
   },
   {
@@ -62,8 +62,8 @@
   },
   {
     "species": "birch", "name": "pulpwood",
-    "lengths_cm": [270], "overlength_cm": 230,
-    "max_defect_cm": {"crook": 500, "dry branches": 500, "rot": 150},
+    "lengths_cm": [270], "overlength_cm": 290,
+    "max_defect_cm": {"crook": 560, "dry branches": 560, "rot": 150},
     "prices": [{"top_mm": 60, "eur_per_m3": [31]}]
   }
 ]

@@ -1,22 +1,26 @@
 // Draws the day's chart, with a panel for each tree.
-import markup
 import ./grade { Grade }
+import ./header
 import ./palette { Palette }
 import ./panel { Layout }
 import ./review { Review }
 import ./svg
 
+pub type Count = Int where it >= 1
+
 const gap = 12
 
-pub fn draw(reviews: [Review], price_list: [Grade]) -> Text {
-  longest_cm =
-    reviews.map(review => Int(review.tree.stem.length)).max() else panic("a day has trees")
+// `reviews` are in the order of their losses. With `worst`, only so many of them get a panel.
+pub fn draw(reviews: [Review], price_list: [Grade], worst: Count? = none) -> Text {
+  shown = reviews.first_items(worst else reviews.size)
+  longest_cm = shown.map(review => Int(review.tree.stem.length)).max() else panic("a day has trees")
   layout = Layout { longest_cm, palette: Palette(price_list) }
 
-  var body: Html = "", y = gap
-  for index, review in reviews {
+  top = header.draw(reviews, shown.size, layout.palette)
+  var body = top.shapes, y = top.height + gap
+  for index, review in shown {
     drawn = panel.draw(review, index + 1, layout)
-    body.add(svg.moved_down(y, drawn.shapes))
+    body.add(svg.moved(0.0, y, drawn.shapes))
     y += drawn.height + gap
   }
 

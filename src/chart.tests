@@ -9,7 +9,9 @@ fn pine(name: Str, lengths: [PieceLength], zones: [Zone] = []) -> Tree {
   felled
 }
 
-fn chart_of(trees: [Tree]) -> Text { draw(review.review_day(trees), [sawlog(), pulp()]) }
+fn chart_of(trees: [Tree], worst: Count? = none) -> Text {
+  draw(review.review_day(trees), [sawlog(), pulp()], worst)
+}
 
 // The texts of one class, in the order in which they're drawn.
 fn texts(image: Str, class: Str) -> List<Text> {
@@ -44,4 +46,34 @@ test "the shortest and thinnest stem can be drawn" {
   image = chart_of([Tree("1", "pine", stem_of([(0, 0), (1, 0)]), [pulp()], 1)])
   expect texts(image, "heading right good") == ["Nothing lost"]
   expect not image.contains("NaN") and not image.contains("inf")
+}
+
+test "the largest losses are drawn first, and the totals cover the whole day" {
+  trees = [pine("a", [400, 400]), pine("b", []), pine("c", [500])]
+  all = chart_of(trees)
+  expect texts(all, "heading")
+    == ["1. Stem b, pine, 900 cm", "2. Stem c, pine, 900 cm", "3. Stem a, pine, 900 cm"]
+  expect texts(all, "totals") == ["3 stems, cut for €34.23 of a possible €61.02 (56.0%)."]
+
+  worst = chart_of(trees, worst: 2)
+  expect texts(worst, "heading") == texts(all, "heading")[..2]
+  expect texts(worst, "totals")
+    == ["{texts(all, "totals")[0]} Showing the 2 with the largest loss."]
+  expect texts(worst, "title right bad") == ["€26.79 lost"]
+}
+
+test "the legend names each grade" {
+  expect texts(chart_of([pine("1", [])]), "legend")[..3] == ["sawlog", "pulp", "waste"]
+}
+
+test "defect zones are drawn in place, and their names keep clear of each other" {
+  image = chart_of([
+    pine(
+      "1",
+      [],
+      [Zone { kind: "rot", from: 110, to: 200 }, Zone { kind: "crook", from: 100, to: 130 }],
+    ),
+  ])
+  expect image.contains("<rect class='defect' x='184' y='56' width='30' ")
+  expect image.contains("x='184' y='52'>crook<") and image.contains("x='194' y='66'>rot<")
 }

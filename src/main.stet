@@ -12,12 +12,13 @@ import ./tree { Tree }
 
 // Draws an SVG chart of each felled tree, with the logs that were cut and the most valuable ones.
 data Options {
-  stems: cli.File,     // CSV: stem, species, position_cm, diameter_mm
-  defects: cli.File?,  // CSV: stem, defect, from_cm, to_cm
-  cuts: cli.File,      // CSV: stem, length_cm, grade, in order from the butt
-  prices: cli.File,    // JSON: the grades, with their limits and prices
-  kerf: Cm = 1,        // the width of a saw cut
-  out: cli.File?,      // save the chart here, and don't print it
+  stems: cli.File,      // CSV: stem, species, position_cm, diameter_mm
+  defects: cli.File?,   // CSV: stem, defect, from_cm, to_cm
+  cuts: cli.File,       // CSV: stem, length_cm, grade, in order from the butt
+  prices: cli.File,     // JSON: the grades, with their limits and prices
+  kerf: Cm = 1,         // the width of a saw cut
+  worst: chart.Count?,  // draw only the N stems with the largest losses
+  out: cli.File?,       // save the chart here, and don't print it
 }
 
 Options is cli.Cli { kerf as "--kerf CM", out as "-o --out" }
@@ -78,7 +79,7 @@ fn refuse_to_overwrite_input(options: Options) {
 fn run(options: Options) {
   refuse_to_overwrite_input(options)
   grades = read_prices(options.prices)
-  image = chart.draw(review.review_day(read_day(options, grades)), grades)
+  image = chart.draw(review.review_day(read_day(options, grades)), grades, options.worst)
   io.save_or_print(options.out?.path(), add => add(image)) catch e {
     fail Failure { exit_code: output_lost, message: "couldn't write the chart: {e}" }
   }

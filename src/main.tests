@@ -78,6 +78,13 @@ test "the width of the saw can be set" with scenarios {
   })
 }
 
+test "--worst takes a count of at least 1" with scenarios {
+  with_tool(() => {
+    expect run_command("{inputs} --worst 5") == run_command(inputs)
+    expect run_command("{inputs} --worst 0").exit_code == 2
+  })
+}
+
 test "Finnish names match between Latin-1 and UTF-8, with or without its mark" with scenarios {
   with_tool(() => {
     write_file("stems", concat([

@@ -18,10 +18,11 @@ const plot_bottom = 166.0
 const band_height = 36.0
 const actual_top = 190.0
 const suggested_top = 232.0
-const text_left = 32.0
-const text_right = 1168.0
+pub const text_left = 32.0
+pub const text_right = 1168.0
 const height_without_remarks = 282
 const remark_height = 18
+const small_font = 10.5
 
 // What every panel of a chart shares, so that they can be compared.
 pub data Layout { longest_cm: Int, palette: Palette }
@@ -56,6 +57,7 @@ pub fn draw(review: Review, place: Int, layout: Layout) -> Panel {
     draw_loss(review.loss),
     draw_profile(tree.stem, layout),
     draw_length_axis(layout),
+    draw_defects(tree.stem, layout),
     draw_band("Cut", tree.logs, tree, actual_top, layout),
     draw_band("Best", review.suggested, tree, suggested_top, layout),
   ])
@@ -71,11 +73,8 @@ pub fn draw(review: Review, place: Int, layout: Layout) -> Panel {
 }
 
 fn draw_loss(cents: Int) -> Html {
-  if cents == 0 {
-    return svg.text("heading right good", text_right, 27.0, "Nothing lost")
-  }
-
-  svg.text("heading right bad", text_right, 27.0, "{euros(cents)} lost")
+  tone = if cents == 0 { "good" } else { "bad" }
+  svg.text("heading right {tone}", text_right, 27.0, words.loss(cents))
 }
 
 // The logs lie on a gray strip as long as the stem, which shows through where there's waste.
@@ -122,7 +121,9 @@ fn draw_log(log: Log, tree: Tree, top: F64, layout: Layout) -> Html {
 
 // Writes the first of these wordings that fits on a log.
 fn label_if_room(class: Str, log: Area, baseline: F64, wordings: [Text]) -> Html {
-  wording = wordings.first_where(each => svg.text_width(each) + 4.0 <= log.width) else return ""
+  font_size = if class == "small" { small_font } else { 12.0 }
+  wording =
+    wordings.first_where(each => svg.text_width(each, font_size) + 4.0 <= log.width) else return ""
   svg.text("on-log middle {class}", log.left + log.width / 2.0, log.top + baseline, wording)
 }
 
@@ -163,6 +164,27 @@ fn draw_profile(stem: Stem, layout: Layout) -> Html {
 
 fn y_of(mm: Int, highest: Int) -> F64 {
   plot_bottom - (plot_bottom - plot_top) * F64(mm) / F64(highest)
+}
+
+// Each zone's name goes on the highest line that has room for it.
+fn draw_defects(stem: Stem, layout: Layout) -> Html {
+  var shapes: Html = "", line_ends = List<F64>()
+  for zone in stem.zones.sorted_by(zone => zone.from) {
+    area = layout.area(zone.from, zone.to, plot_top, plot_bottom - plot_top)
+    shapes.add(
+      svg.with_tooltip("{zone.kind}, {zone.from}–{zone.to} cm", svg.rectangle("defect", area))
+    )
+
+    line = line_ends.find_where(end => end <= area.left) else line_ends.size
+    baseline = plot_top - 4.0 + 14.0 * F64(line)
+    if baseline > plot_bottom { continue }  // The tooltip still names it.
+
+    if line == line_ends.size { line_ends.push(0.0) }
+    line_ends[line] = area.left + svg.text_width(zone.kind, small_font) + 6.0
+    shapes.add(svg.text("small bad", area.left, baseline, zone.kind))
+  }
+
+  shapes
 }
 
 fn draw_length_axis(layout: Layout) -> Html {

@@ -18,14 +18,16 @@ pub fn document(title: Str, width: Int, height: Int, body: Html) -> Text {
   image.xml()
 }
 
-pub fn moved_down(by_pixels: Int, body: Html) -> Html {
-  "<g transform='translate(0 {by_pixels})'>\n{body}</g>\n"
+pub fn moved(right: F64, down: Int, body: Html) -> Html {
+  "<g transform='translate({pixels(right)} {down})'>\n{body}</g>\n"
 }
 
 pub fn with_tooltip(words: Str, body: Html) -> Html { "<g><title>{words}</title>\n{body}</g>\n" }
 
-// A generous guess at how wide some words are in the usual font, since only a viewer can tell.
-pub fn text_width(words: Str) -> F64 { 6.2 * F64(unicode.display_width(words)) }
+// A generous guess at how wide some words are in the usual font. Only a viewer can tell.
+pub fn text_width(words: Str, font_size: F64 = 12.0) -> F64 {
+  0.53 * font_size * F64(unicode.display_width(words))
+}
 
 pub fn text(class: Str, x: F64, y: F64, words: Str) -> Html {
   "<text class='{class}' x='{pixels(x)}' y='{pixels(y)}'>{words}</text>\n"

@@ -10,6 +10,10 @@ test euros {
   123_456 => "€1,234.56"
 }
 
+pub fn loss(cents: Int) -> Text {
+  if cents == 0 { "Nothing lost" } else { "{euros(cents)} lost" }
+}
+
 // Says why a log misses the grade that it was cut for, and what it's paid.
 pub fn reject_remark(tree: Tree, reject: Reject) -> Text {
   log = tree.logs[reject.log]

@@ -1,0 +1,81 @@
+// Draws the top of the chart: the day's totals, and a legend.
+import markup
+import ./palette { Palette }
+import ./panel { Panel, text_left, text_right }
+import ./plan
+import ./review { Review }
+import ./svg { Area, Point }
+import ./words { euros }
+
+const legend_top = 84
+const legend_line_height = 20
+
+// The totals are for all the reviews, even if the chart shows only the first few.
+pub fn draw(reviews: [Review], shown: Int, palette: Palette) -> Panel {
+  actual = reviews.sum(review => plan.value(review.tree.logs))
+  loss = reviews.sum(review => review.loss)
+  stems = reviews.size.with_noun("stem", "stems")
+  part = if shown < reviews.size { " Showing the {shown} with the largest loss." } else { "" }
+  totals = "{stems}, cut for {euros(actual)} of a possible {euros(actual + loss)}{share(actual, actual + loss)}.{part}"
+  legend = draw_legend(palette)
+  shapes = Html.join([
+    svg.text("title", text_left, 38.0, "Stem profiles and cuts"),
+    svg.text(
+      "title right {if loss == 0 { "good" } else { "bad" }}",
+      text_right,
+      38.0,
+      words.loss(loss),
+    ),
+    svg.text("totals", text_left, 62.0, totals),
+    legend.shapes,
+  ])
+  Panel { shapes, height: legend.height }
+}
+
+// This rounds down, so that 100% means that nothing was lost.
+fn share(part: Int, whole: Int) -> Text {
+  if whole == 0 { return "" }
+  permille = i128(part) * 1000 / whole
+  " ({permille / 10}.{permille % 10}%)"
+}
+
+test share {
+  0, 0            => ""
+  99_999, 100_000 => " (99.9%)"
+  7, 7            => " (100.0%)"
+}
+
+data Entry { name: Text, swatch: Html }
+
+fn draw_legend(palette: Palette) -> Panel {
+  box = Area { left: 0.0, top: 0.0, width: 16.0, height: 12.0 }
+  stroke = [Point { x: 0.0, y: 6.0 }, Point { x: 16.0, y: 6.0 }]
+  entries = palette.colors.map((name, color) => Entry {
+    name,
+    swatch: svg.rectangle("swatch", box, color),
+  })
+    + [
+      Entry { name: "waste", swatch: svg.rectangle("waste", box) },
+      Entry { name: "misses its grade", swatch: svg.rectangle("reject", box) },
+      Entry { name: "defect", swatch: svg.rectangle("defect", box) },
+      Entry { name: "measured", swatch: svg.line("measured", stroke) },
+      Entry { name: "smoothed", swatch: svg.line("smoothed", stroke) },
+    ]
+
+  var shapes: Html = "", x = text_left, y = legend_top
+  for entry in entries {
+    width = 22.0 + svg.text_width(entry.name)
+    if x > text_left and x + width > text_right {
+      x = text_left
+      y += legend_line_height
+    }
+
+    shapes.add(svg.moved(x, y, Html.join([
+      entry.swatch,
+      svg.text("legend", 22.0, 10.5, entry.name),
+    ])))
+    x += width + 16.0
+  }
+
+  Panel { shapes, height: y + 14 }
+}
