@@ -1,4 +1,5 @@
 // Draws the day's chart, with a panel for each tree.
+import ./doubts
 import ./grade { Grade }
 import ./header
 import ./palette { Palette }
@@ -19,7 +20,7 @@ pub fn draw(reviews: [Review], price_list: [Grade], worst: Count? = none) -> Tex
   top = header.draw(reviews, shown.size, layout.palette)
   var body = top.shapes, y = top.height + gap
   for index, review in shown {
-    drawn = panel.draw(review, index + 1, layout)
+    drawn = panel.draw(review, index + 1, doubts.about(review.tree, price_list), layout)
     body.add(svg.moved(0.0, y, drawn.shapes))
     y += drawn.height + gap
   }

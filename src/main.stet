@@ -4,6 +4,7 @@ import io
 import system
 import ./chart
 import ./day
+import ./doubts
 import ./grade { Grade }
 import ./price_list
 import ./profile { Cm }
@@ -79,7 +80,14 @@ fn refuse_to_overwrite_input(options: Options) {
 fn run(options: Options) {
   refuse_to_overwrite_input(options)
   grades = read_prices(options.prices)
-  image = chart.draw(review.review_day(read_day(options, grades)), grades, options.worst)
+  trees = read_day(options, grades)
+  for tree in trees {
+    for doubt in doubts.about(tree, grades) {
+      Log.line("stemcuts: warning: {system.unquoted_line("stem {tree.name}: {doubt}")}")
+    }
+  }
+
+  image = chart.draw(review.review_day(trees), grades, options.worst)
   io.save_or_print(options.out?.path(), add => add(image)) catch e {
     fail Failure { exit_code: output_lost, message: "couldn't write the chart: {e}" }
   }

@@ -85,6 +85,16 @@ test "--worst takes a count of at least 1" with scenarios {
   })
 }
 
+test "a doubt is printed as a warning, and written in the chart" with scenarios {
+  doubt = "The price list never mentions crok, so no log may have any."
+  with_tool(() => {
+    write_file("defects", defects.replace("crook", "crok"))
+    run = run_command(inputs)
+    expect run.exit_code == 0 and run.stderr == "stemcuts: warning: stem 1: {doubt}\n"
+    expect run.stdout.contains(">{doubt}<")
+  })
+}
+
 test "Finnish names match between Latin-1 and UTF-8, with or without its mark" with scenarios {
   with_tool(() => {
     write_file("stems", concat([

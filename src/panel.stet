@@ -35,9 +35,9 @@ fn Layout.area(self, start: Int, end: Int, top: F64, height: F64) -> Area {
 
 pub data Panel { shapes: Html, height: Int }
 
-pub fn draw(review: Review, place: Int, layout: Layout) -> Panel {
+pub fn draw(review: Review, place: Int, doubts: [Text], layout: Layout) -> Panel {
   tree = review.tree
-  remarks = tree.rejects.map(reject => words.reject_remark(tree, reject))
+  remarks = tree.rejects.map(reject => words.reject_remark(tree, reject)) + doubts
   height = height_without_remarks + remark_height * remarks.size
   card = Area {
     left: card_left,
@@ -62,11 +62,14 @@ pub fn draw(review: Review, place: Int, layout: Layout) -> Panel {
     draw_band("Best", review.suggested, tree, suggested_top, layout),
   ])
 
-  for index, reject in tree.rejects {
+  for reject in tree.rejects {
     log = tree.logs[reject.log]
     shapes.add(svg.rectangle("reject", layout.area(log.start, log.end, actual_top, band_height)))
+  }
+
+  for index, remark in remarks {
     baseline = height_without_remarks + remark_height * index + 6
-    shapes.add(svg.text("bad", plot_left, F64(baseline), remarks[index]))
+    shapes.add(svg.text("bad", plot_left, F64(baseline), remark))
   }
 
   Panel { shapes, height }

@@ -1,0 +1,32 @@
+// Finds input that's valid but probably wrong, and that would quietly change a tree's value.
+import ./grade { Grade }
+import ./stem { Stem }
+import ./tree { Tree }
+
+// A branch bump is shorter than this.
+const longest_bump_cm = 100
+
+// Readings this close to the smoothed line are ordinary noise.
+const noise_mm = 10
+
+// One reading that's too thin makes all the true ones above it look like a long bump.
+fn about_readings(stem: Stem) -> List<Text> {
+  stem.readings
+    .split_where(reading => reading.diameter - stem.diameters[reading.at] <= noise_mm)
+    .filter(run => run.size > 0 and run[run.size - 1].at - run[0].at > longest_bump_cm)
+    .map(
+      run => "The bump from {run[0].at} to {run[run.size - 1].at} cm is too long for a branch. Is a reading below it too thin?"
+    )
+}
+
+// A misspelled defect would be allowed in no log at all.
+fn about_defects(tree: Tree, price_list: [Grade]) -> List<Text> {
+  Set.of(tree.stem.zones.map(zone => zone.kind))
+    .keys()
+    .filter(kind => not price_list.any(grade => grade.max_defect_cm.has(kind)))
+    .map(kind => "The price list never mentions {kind}, so no log may have any.")
+}
+
+pub fn about(tree: Tree, price_list: [Grade]) -> List<Text> {
+  about_readings(tree.stem) + about_defects(tree, price_list)
+}
