@@ -1,0 +1,14 @@
+#!/bin/sh
+# The longest and thickest stem that can be given, at the highest price, with logs of any length.
+set -eu
+
+{ echo stem,species,position_cm,diameter_mm; seq -f '1,pine,%g,15000' 0 15000; } > stems.csv
+printf 'stem,length_cm,grade\n1,7500,any\n' > cuts.csv
+echo '[{"species": "pine", "name": "any", "lengths_cm": [1], "overlength_cm": 15000,
+        "prices": [{"top_mm": 0, "eur_per_m3": [100000]}]}]' > prices.json
+
+"$PROGRAM" --stems stems.csv --cuts cuts.csv --prices prices.json -o day.svg
+
+# 355/113 × 7.5² × 150 m³ is 26,507.19 m³.
+grep -qF 'of a possible €2,650,719,026.' day.svg
+grep -qF 'logs 15000 + saw 0 + waste 0 cm' day.svg
