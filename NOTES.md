@@ -6,6 +6,9 @@
   nothing if it meets none.
 - **How is a log paid for?** By its whole solid volume, overlength included, at the price per cubic
   meter for its length and top diameter. So the best plan often uses the overlength.
+- **Should a reading that's too thin be smoothed out too?** The spec names only bumps, and filling
+  a dip could suggest a log that's really too thin. So it's believed, and lowers the stem above it.
+  If that hides over a meter of readings by more than 10 mm, there's a warning.
 
 ## Rules that must always hold
 1. Logs, saw cuts and waste add up to the stem's length in whole centimeters.
@@ -15,3 +18,23 @@
    and is never thicker than what was measured.
 5. The stems on which I lost most come first, and none is left out unless I ask.
 6. A mistake in my files is reported, and never turns into a chart or costs me a file.
+
+## Other rules
+- Stems, species, grades, defects and column headings match in any case, and species, grades and
+  defects are shown in lower case. Other columns, and blank rows, are ignored.
+- A file that isn't UTF-8 is read as Latin-1.
+- Readings and defect zones may come in any order. Two readings at one position are a mistake.
+- The first mistake stops the run. A piece or a zone that goes past its stem's top is one, and so is
+  a stem with no readings, or a grade that the price list doesn't have for that species.
+- A length may be up to 150 m, a diameter up to 15 m, and a price up to €100,000 per m³.
+- A stem with no cuts was all wasted. One of a species that has no grades is worth nothing.
+- Overlapping zones of one defect count once. A log may end exactly where a zone begins.
+- A defect that the price list never mentions gets a warning. Warnings go to standard error and in
+  the stem's panel, and don't change the exit code.
+- If the top readings are a bump, the diameter below them goes on to the top.
+- Only cuts at a log's ends count as saw cuts, so one between two offcuts counts as waste. Where
+  less than a kerf is left, as at the very top, the saw takes just that.
+- If the actual plan is as good as any, and all its logs are worth something, it's the suggestion.
+- Equal losses keep the order of the stems file.
+- All panels have the same length scale, and each has its own diameter scale.
+- `--out` can't name one of the inputs.
