@@ -27,6 +27,8 @@
 - The first mistake stops the run. A piece or a zone that goes past its stem's top is one, and so is
   a stem with no readings, or a grade that the price list doesn't have for that species.
 - A length may be up to 150 m, a diameter up to 15 m, and a price up to €100,000 per m³.
+- Volume is added up a centimeter at a time, as cut cones with π as 355/113. Each is rounded down to
+  a cubic millimeter, and the log to a cubic centimeter.
 - A stem with no cuts was all wasted. One of a species that has no grades is worth nothing.
 - Overlapping zones of one defect count once. A log may end exactly where a zone begins.
 - A defect that the price list never mentions gets a warning. Warnings go to standard error and in

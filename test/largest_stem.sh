@@ -9,6 +9,7 @@ echo '[{"species": "pine", "name": "any", "lengths_cm": [1], "overlength_cm": 15
 
 "$PROGRAM" --stems stems.csv --cuts cuts.csv --prices prices.json -o day.svg
 
-# 355/113 × 7.5² × 150 m³ is 26,507.19 m³.
-grep -qF 'of a possible €2,650,719,026.' day.svg
+# Each centimeter holds 355/113 × 7,500² × 10 mm³, rounded down to 1,767,146,017. So the stem
+# holds 26,507.190255 m³.
+grep -qF 'of a possible €2,650,719,025.50 ' day.svg
 grep -qF 'logs 15000 + saw 0 + waste 0 cm' day.svg
