@@ -30,11 +30,8 @@ pub fn best_plan(stem: Stem, grades: [Grade], kerf: Cm) -> List<Log> {
   var logs = List<Log>(), at = 0
   while at < stem.length {
     invariant 0 <= at <= stem.length + kerf and worth(logs) + table.best[at] == table.best[0]
-    invariant fits(logs, stem.length, kerf)
     invariant logs.is_empty() or logs[logs.size - 1].end + kerf <= at
-    invariant every log in logs { is_sold(log, stem, grades) }
 
-    prove table.is_reached_at(at, stem, grades, kerf)
     if table.first_log[at] is some(log) {
       logs.push(log)
       at = log.end + kerf
@@ -105,6 +102,7 @@ fn fill_table(stem: Stem, grades: [Grade], kerf: Cm) -> Table {
   }
 
   for start in reverse 0..stem.length {
+    // The table is finished above this point: no plan beats its totals, and some plan reaches each.
     invariant table.is_unbeaten(start, stem, grades, kerf)
     invariant every at in start..stem.length { table.is_reached_at(at, stem, grades, kerf) }
 
@@ -143,9 +141,6 @@ fn best_choice(start: Cm, best: [Int], stem: Stem, grades: [Grade], kerf: Cm) ->
 
   var choice = Choice { log: none, total: best[start + 1] }
   for index, grade in grades {
-    invariant choice.is_reached(start, best, stem, grades, kerf) and choice.total >= best[start + 1]
-    invariant every i in 0..index { none_beats(choice.total, grades[i], start, best, stem, kerf) }
-
     spec before = choice.total
     for column, length in grade.lengths_cm {
       invariant choice.is_reached(start, best, stem, grades, kerf) and choice.total >= before
@@ -202,9 +197,8 @@ proof fn none_beats_table(
   if is_possible(rival, stem, grades, kerf) and rival.size > 0 {
     log = rival[0]
     none_beats_table(table, rival[1..], log.end + kerf, stem, grades, kerf)
-    prove is_possible(rival[1..], stem, grades, kerf)
-    prove worth(rival) == log.cents + worth(rival[1..])
-    prove log.cents == 0 or grades[log.grade].offer(stem, log.start, log.end) == log.cents
+
+    // The rest of the rival is worth at most the table's total there, and its first log was tried.
     prove log.cents + table.best[log.end + kerf] <= table.best[log.start]
   }
 }

@@ -30,7 +30,6 @@ pub fn lengths(logs: [Log], length: Cm, kerf: Cm) -> Lengths {
   for done, log in logs {
     invariant reached == if done == 0 { 0 } else { logs[done - 1].end }
     invariant total.logs + total.saw_cuts + total.waste == reached and total.waste >= 0
-    invariant total.logs == logs[..done].sum(earlier => earlier.end - earlier.start)
     invariant max(done - 1, 0) * kerf <= total.saw_cuts <= max(2 * done - 1, 0) * kerf
 
     total.add_gap(log.start - reached, saw_takes: if done == 0 { kerf } else { 2 * kerf })

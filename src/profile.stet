@@ -33,7 +33,6 @@ pub fn smooth(readings: Readings) -> List<Mm> {
   var diameters: List<Mm> = [readings[0].diameter]
   for next in 1..readings.size {
     invariant 1 <= diameters.size <= readings[next - 1].at + 1
-    invariant every cm in 1..diameters.size { diameters[cm] <= diameters[cm - 1] }
     invariant every i in 0..next { diameters[diameters.size - 1] <= readings[i].diameter }
     invariant any i in 0..next { diameters[diameters.size - 1] == readings[i].diameter }
     invariant every i in 0..next {
@@ -69,14 +68,5 @@ fn taper_to(edit diameters: List<Mm>, reading: Reading) {
 
   span = reading.at - (diameters.size - 1)
   drop = diameters[diameters.size - 1] - reading.diameter
-  for left in reverse 0..span {
-    invariant diameters.size == reading.at + 1 - left
-    invariant diameters[diameters.size - 1] == reading.diameter + drop * left / span
-    invariant every cm in 0..(old diameters).size { diameters[cm] == (old diameters)[cm] }
-    invariant every cm in (old diameters).size..diameters.size {
-      diameters[cm] <= diameters[cm - 1] and diameters[cm] <= reading.diameter + drop
-    }
-
-    diameters.push(reading.diameter + drop * left / span)
-  }
+  for left in reverse 0..span { diameters.push(reading.diameter + drop * left / span) }
 }

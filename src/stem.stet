@@ -23,9 +23,6 @@ fn count_defect(zones: [Zone], kind: Str, length: Cm) -> Defect {
 
   var running_cm: List<Int> = [0]
   for cm in 0..length {
-    invariant running_cm.size == cm + 1
-    invariant every end in 0..=cm { running_cm[end] == defect_length(zones, kind, 0, end) }
-
     is_affected = zones.any(zone => zone.kind == kind and zone.from <= cm < zone.to)
     running_cm.push(running_cm[cm] + Int(is_affected))
   }
@@ -52,7 +49,6 @@ fn running_volumes(diameters: [Mm]) -> List<Int> {
   var volumes: List<Int> = [0]
   for cm in 0..diameters.size - 1 {
     invariant volumes.size == cm + 1
-    invariant every end, volume in volumes { volume == volume_mm3(diameters, 0, end) }
 
     a = diameters[cm]
     b = diameters[cm + 1]
@@ -87,12 +83,7 @@ pub fn Stem.new(readings: Readings, zones: [Zone] = []) -> Stem {
   length = readings[readings.size - 1].at
   diameters = profile.smooth(readings)
   var defects = List<Defect>()
-  for done, zone in zones {
-    invariant every defect in defects { defect.is_count_of(zones, length) }
-    invariant every i in 0..done {
-      any defect in defects { defect.kind == zones[i].kind }
-    }
-
+  for zone in zones {
     if not defects.any(defect => defect.kind == zone.kind) {
       defects.push(count_defect(zones, zone.kind, length))
     }

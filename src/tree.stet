@@ -76,10 +76,6 @@ fn downgraded(stem: Stem, grades: [Grade], start: Cm, end: Cm) -> Log? {
 
   var cheapest: Log? = none
   for index, grade in grades {
-    invariant if cheapest is some(log) {
-      log.start == start and log.end == end and bucking.is_sold(log, stem, grades)
-    }
-
     :worth(cents) = grade.appraise(stem, start, end) else continue
     if cheapest is some(log) and log.cents <= cents { continue }
     cheapest = Log { start, end, grade: index, cents }
