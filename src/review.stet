@@ -16,14 +16,16 @@ pub type Review {
   }
   // Following the advice never costs the operator money.
   claim @loss == worth(@suggested) - worth(@tree.logs) and @loss >= 0
+  claim every rival: List<Log> {
+    if is_possible(rival, @tree.stem, @tree.grades, @tree.kerf) {
+      worth(rival) <= worth(@suggested)
+    }
+  }
+  // Cuts that can't be beaten aren't corrected.
+  claim if @loss == 0 and (every log in @tree.logs { log.cents > 0 }) { @suggested == @tree.logs }
 
 pub fn Review.new(take tree: Tree) -> Review {
   claim identical(result.tree, old tree)
-  claim every rival: List<Log> {
-    if is_possible(rival, result.tree.stem, result.tree.grades, result.tree.kerf) {
-      worth(rival) <= worth(result.suggested)
-    }
-  }
 
   best = bucking.best_plan(tree.stem, tree.grades, tree.kerf)
   loss = plan.value(best) - plan.value(tree.logs)
@@ -34,16 +36,30 @@ pub fn Review.new(take tree: Tree) -> Review {
   Review { tree, suggested, loss }
 }
 
+pub spec fn is_largest_first(reviews: [Review]) -> Bool {
+  every i in 1..reviews.size { reviews[i - 1].loss >= reviews[i].loss }
+}
+
+// Each tree has exactly one review, and the largest losses come first.
+pub spec fn is_ranking_of(reviews: [Review], trees: [Tree]) -> Bool {
+  is_permutation(reviews.map(review => review.tree), trees) and is_largest_first(reviews)
+}
+
 // Puts the largest losses first. Equal ones keep their order.
 pub fn rank(edit reviews: List<Review>) {
   claim is_permutation(reviews, old reviews)
-  claim every i in 1..reviews.size { reviews[i - 1].loss >= reviews[i].loss }
+  claim is_largest_first(reviews)
 
   reviews.sort_by(review => -review.loss)
 }
 
 pub fn review_day(trees: [Tree]) -> List<Review> {
+  claim is_ranking_of(result, trees)
+
   var reviews = cores.map(trees, tree => Review(tree))
+  spec in_order = reviews
+  prove identical(in_order.map(review => review.tree), trees)
   rank(edit reviews)
+  proof permutation_map(reviews, in_order, review => review.tree)
   reviews
 }

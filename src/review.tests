@@ -39,3 +39,15 @@ test "the largest losses come first, and ties keep the day's order" {
   ])
   expect reviews.map(review => review.tree.name) == ["uncut", "z", "a", "good"]
 }
+
+test "a long day's ties keep their order too, whichever core finishes first" {
+  // The even ones are uncut, and so lose more. All are short, so that the search is quick.
+  trees = List.filled_by(60, number => {
+    var felled = Tree("{number}", "pine", stem_of([(0, 200), (310, 200)]), [pulp()], 1)
+    if number % 2 == 1 { felled.cut_log(300, 0) }
+    felled
+  })
+
+  expect review_day(trees).map(review => review.tree.name)
+    == List.filled_by(30, n => "{2 * n}") + List.filled_by(30, n => "{2 * n + 1}")
+}
