@@ -4,15 +4,29 @@ import ./grade { Grade }
 import ./header
 import ./palette { Palette }
 import ./panel { Layout }
-import ./review { Review }
+import ./review { Review, is_largest_first }
 import ./svg
 
 pub type Count = Int where it >= 1
 
 const gap = 12
 
-// `reviews` are in the order of their losses. With `worst`, only so many of them get a panel.
+// With `worst`, only so many of the reviews get a panel.
 pub fn draw(reviews: [Review], price_list: [Grade], worst: Count? = none) -> Text {
+  proved require is_largest_first(reviews)
+
+  // The panels are drawn in the reviews' order and numbered from 1, and none is left out unasked.
+  claim before panel.draw(drawn, place, _, _) {
+    place == panel.draw.calls.size + 1
+      and place <= reviews.size
+      and identical(drawn, reviews[place - 1])
+  }
+
+  claim panel.draw.calls.size == min(worst else reviews.size, reviews.size)
+
+  // The totals are those of the whole day.
+  claim before header.draw(totaled, _, _) { identical(totaled, reviews) }
+
   shown = reviews.first_items(worst else reviews.size)
   longest_cm = shown.map(review => Int(review.tree.stem.length)).max() else panic("a day has trees")
   layout = Layout { longest_cm, palette: Palette(price_list) }

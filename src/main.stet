@@ -78,6 +78,12 @@ fn refuse_to_overwrite_input(options: Options) {
 }
 
 fn run(options: Options) {
+  // What's drawn is a ranking of all the trees that were read.
+  claim before chart.draw(reviews, _, worst) {
+    worst == options.worst
+      and any read_day(_, _) returned trees { review.is_ranking_of(reviews, trees) }
+  }
+
   refuse_to_overwrite_input(options)
   grades = read_prices(options.prices)
   trees = read_day(options, grades)
