@@ -24,11 +24,24 @@ data Options {
 
 Options is cli.Cli { kerf as "--kerf CM", out as "-o --out" }
 
-data Failure { exit_code: u8, message: Text }
+type FailureCode = u8 where it > 0
+data Failure { exit_code: FailureCode, message: Text }
 
-const mistake_in_file: u8 = 1
-const cannot_start: u8 = 2
-const output_lost: u8 = 3
+const mistake_in_file: FailureCode = 1
+const cannot_start: FailureCode = 2
+const output_lost: FailureCode = 3
+
+// A mistake in a file never turns into a chart, and the chart is the only file that's ever written.
+claim before io.save_or_print(_, _) {
+  read_prices returned _
+    and read_day returned _
+    and chart.draw returned _
+    and price_list.parse never failed
+    and day.parse never failed
+    and io.read never failed
+}
+
+claim never uses files except [io.read, io.is_same_file, io.save_or_print]
 
 fn mistake(file: cli.File, message: Str) -> Failure {
   Failure { exit_code: mistake_in_file, message: "{file.text()}: {message}" }
@@ -78,6 +91,17 @@ fn refuse_to_overwrite_input(options: Options) {
 }
 
 fn run(options: Options) {
+  // The chart goes where it was asked for, and only once no input was found to be that same file.
+  claim before io.save_or_print(target, _) {
+    identical(target, options.out?.path())
+      and if target is some(out) {
+        io.is_same_file(out, options.stems.path()) returned false
+          and io.is_same_file(out, options.cuts.path()) returned false
+          and io.is_same_file(out, options.prices.path()) returned false
+          and if options.defects is some(file) { io.is_same_file(out, file.path()) returned false }
+      }
+  }
+
   // What's drawn is a ranking of all the trees that were read.
   claim before chart.draw(reviews, _, worst) {
     worst == options.worst
@@ -100,6 +124,8 @@ fn run(options: Options) {
 }
 
 fn main() -> u8 {
+  claim if run called { (result == 0) == (io.save_or_print returned _) }
+
   options = cli.read<Options>("stemcuts") catch e { return cli.report(e) }
   run(options) catch failure {
     return io.report(failure.exit_code, "stemcuts: {system.unquoted_line(failure.message)}")

@@ -59,6 +59,17 @@ test "no input is overwritten" with scenarios {
   })
 }
 
+test "the defects may be left out, and the other inputs are still safe" with scenarios {
+  others = "--stems stems --cuts cuts --prices prices"
+  file = each("stems", "cuts", "prices")
+  with_tool(() => {
+    expect run_command("{others} -o {file}") == refused(2, "--out would overwrite {file}")
+    expect run_command("{others} -o day.svg") == CommandResult {}
+    write_file("defects", "stem,defect,from_cm,to_cm\n")
+    expect read_file("day.svg") == run_command(inputs).stdout
+  })
+}
+
 test "a missing file or folder is reported" with scenarios {
   with_tool(() => {
     expect run_command("--stems x --cuts cuts --prices prices")

@@ -10,3 +10,14 @@ inputs="--stems stems.csv --defects defects.csv --cuts cuts.csv --prices prices.
 [ "$(grep -c "class='card'" day.svg)" = 6 ]
 
 "$PROGRAM" --help | grep -q usage
+
+# An input isn't overwritten through a link to it, either.
+ln -s stems.csv soft.svg
+ln stems.csv hard.svg
+for link in soft.svg hard.svg; do
+  code=0
+  "$PROGRAM" $inputs -o $link 2> error || code=$?
+  [ $code = 2 ]
+  [ "$(cat error)" = "stemcuts: --out would overwrite stems.csv" ]
+  cmp stems.csv "$(dirname "$0")"/../example/stems.csv
+done
