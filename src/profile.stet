@@ -16,6 +16,34 @@ spec fn is_bump(readings: [Reading], i: Int) -> Bool {
   0 <= i < readings.size and any below in 0..i { readings[below].diameter < readings[i].diameter }
 }
 
+// The readings at `low` and `high` are true ones, with nothing but bumps between them.
+spec fn are_neighbors(readings: [Reading], low: Int, high: Int) -> Bool {
+  0 <= low < high < readings.size
+    and not is_bump(readings, low)
+    and not is_bump(readings, high)
+    and every i in low + 1..high { is_bump(readings, i) }
+}
+
+// The reading at `last` is a true one, with nothing but bumps above it.
+spec fn is_last_true(readings: [Reading], last: Int) -> Bool {
+  0 <= last < readings.size
+    and not is_bump(readings, last)
+    and every i in last + 1..readings.size { is_bump(readings, i) }
+}
+
+// The diameter at `cm` on the straight line between two readings, rounded down.
+spec fn on_line(low: Reading, high: Reading, cm: Int) -> Int {
+  opaque
+
+  if low.at >= high.at { return low.diameter }
+  (low.diameter * (high.at - cm) + high.diameter * (cm - low.at)) / (high.at - low.at)
+}
+
+spec fn follows_line(diameters: [Mm], low: Reading, high: Reading) -> Bool {
+  high.at < diameters.size
+    and every cm in low.at + 1..=high.at { diameters[cm] == on_line(low, high, cm) }
+}
+
 // Returns the diameter at each centimeter, from the butt to the top. The bumps are left out, and
 // straight lines join the other readings.
 pub fn smooth(readings: Readings) -> List<Mm> {
@@ -30,8 +58,39 @@ pub fn smooth(readings: Readings) -> List<Mm> {
     is_bump(readings, i) or result[reading.at] == reading.diameter
   }
 
+  // A straight line joins each true reading to the next, and the last one goes on to the top.
+  claim every high in 0..readings.size {
+    every low in 0..high {
+      if are_neighbors(readings, low, high) { follows_line(result, readings[low], readings[high]) }
+    }
+  }
+
+  claim every last, reading in readings {
+    if is_last_true(readings, last) {
+      every cm in reading.at..result.size { result[cm] == reading.diameter }
+    }
+  }
+
+  // Smoothing never costs more wood than the thinnest reading does.
+  claim any reading in readings {
+    every diameter in result { diameter >= reading.diameter }
+  }
+
   var diameters: List<Mm> = [readings[0].diameter]
+  spec var kept = 0  // the highest true reading so far
   for next in 1..readings.size {
+    invariant 0 <= kept < next and not is_bump(readings, kept)
+    invariant every i in kept + 1..next { is_bump(readings, i) }
+    invariant diameters.size == readings[kept].at + 1
+      and diameters[diameters.size - 1] == readings[kept].diameter
+    invariant every high in 0..next {
+      every low in 0..high {
+        if are_neighbors(readings, low, high) {
+          follows_line(diameters, readings[low], readings[high])
+        }
+      }
+    }
+
     invariant 1 <= diameters.size <= readings[next - 1].at + 1
     invariant every i in 0..next { diameters[diameters.size - 1] <= readings[i].diameter }
     invariant any i in 0..next { diameters[diameters.size - 1] == readings[i].diameter }
@@ -47,7 +106,15 @@ pub fn smooth(readings: Readings) -> List<Mm> {
 
     prove every i in 0..next { readings[i].at < readings[next].at }
     reading = readings[next]
-    if reading.diameter <= diameters[diameters.size - 1] { taper_to(edit diameters, reading) }
+    if reading.diameter <= diameters[diameters.size - 1] {
+      taper_to(edit diameters, reading)
+      prove follows_line(diameters, readings[kept], reading)
+      prove every low in 0..next {
+        if are_neighbors(readings, low, next) { low == kept }
+      }
+
+      spec kept = next
+    }
   }
 
   // If the top is a bump, there's no line to follow, so the last true diameter goes on to the end.
@@ -59,6 +126,12 @@ pub fn smooth(readings: Readings) -> List<Mm> {
 fn taper_to(edit diameters: List<Mm>, reading: Reading) {
   require 1 <= diameters.size <= reading.at
   require reading.diameter <= diameters[diameters.size - 1]
+  spec from = Reading {
+    at: (old diameters).size - 1,
+    diameter: (old diameters)[(old diameters).size - 1],
+  }
+
+  claim follows_line(diameters, from, reading)
   claim diameters.size == reading.at + 1 and diameters[reading.at] == reading.diameter
   claim every cm in 0..(old diameters).size { diameters[cm] == (old diameters)[cm] }
   claim every cm in (old diameters).size..diameters.size {
