@@ -120,6 +120,8 @@ def check(panel, stem):
         in_logs, sawn, wasted = map(int, re.findall(r"-?\d+", sums))
         assert in_logs == sum(end - start for start, end, _, _ in logs)
         assert in_logs + sawn + wasted == stem.length and min(sawn, wasted) >= 0
+        reach = {cm for start, end, _, _ in logs for cm in range(start - KERF, end + KERF)}
+        assert wasted == len(set(range(stem.length)) - reach)
 
     values = [sum(log[3] for log in logs) for logs in [actual, best]]
     assert values == [cents_in(text) for text in texts(panel, "heading right")]
