@@ -1,5 +1,5 @@
 // A tree as the operator cut it, piece by piece from the butt.
-import ./bucking { is_possible }
+import ./bucking { is_possible, is_sold }
 import ./grade { Grade, Miss }
 import ./plan { Log }
 import ./profile { Cm }
@@ -24,14 +24,50 @@ pub type Tree {
 }
   claim is_possible(@logs, @stem, @grades, @kerf)
   claim @logs.is_empty() or @logs[@logs.size - 1].end + @kerf <= @next_start
+  claim every log in @logs { log.grade < @grades.size }
+  // Only a log that really misses its grade is marked as a reject.
+  claim every reject in @rejects {
+    reject.log < @logs.size
+      and reject.cut_for < @grades.size
+      and @grades[reject.cut_for].offer(@stem, @logs[reject.log].start, @logs[reject.log].end)
+        is none
+  }
+
+// Cutting changes nothing but the record of the cuts.
+pub spec fn Tree.is_same_tree(self, other: Tree) -> Bool {
+  @name == other.name
+    and @species == other.species
+    and identical(@stem, other.stem)
+    and identical(@grades, other.grades)
+    and @kerf == other.kerf
+}
+
+// The log is paid as the cheapest grade that would buy it, or nothing if none would.
+pub spec fn is_paid_least(log: Log, stem: Stem, grades: [Grade]) -> Bool {
+  if every grade in grades { grade.offer(stem, log.start, log.end) is none } {
+    return log.cents == 0
+  }
+
+  is_sold(log, stem, grades) and every grade in grades {
+    if grade.offer(stem, log.start, log.end) is some(cents) { log.cents <= cents }
+  }
+}
 
 pub fn Tree.new(name: Str, species: Str, take stem: Stem, price_list: [Grade], kerf: Cm) -> Tree {
   claim result.grades == price_list.filter(grade => grade.species == species)
+  claim result.name == name and result.species == species
+  claim identical(result.stem, old stem) and result.kerf == kerf
+  claim result.logs.is_empty() and result.rejects.is_empty() and result.next_start == 0
 
   Tree { name, species, stem, grades: price_list.filter(grade => grade.species == species), kerf }
 }
 
 pub fn Tree.cut_waste(edit self, length: PieceLength) {
+  spec from = old @next_start
+  claim fails == (from + length > @stem.length)
+  claim @next_start == if fails { from } else { from + length + @kerf }
+  claim @is_same_tree(old self) and @logs == old @logs and @rejects == old @rejects
+
   end = @end_of_piece(length)
   @next_start = end + @kerf
 }
@@ -42,9 +78,33 @@ pub fn Tree.cut_log(edit self, length: PieceLength, grade: Size) {
   spec from = old @next_start
   claim fails == (from + length > @stem.length)
 
+  claim if fails { identical(self, old self) }
+  claim @is_same_tree(old self)
+
+  // Valid or not, the log lies where it was cut, the earlier ones stay as they were, and the next
+  // piece begins one saw cut above it.
+  spec place = (old @logs).size
+  claim if succeeds {
+    @logs.size == place + 1
+      and @logs[..place] == old @logs
+      and @logs[place].start == from
+      and @logs[place].end == from + length
+      and @next_start == from + length + @kerf
+  }
+
   // A valid log is paid in full, as its own grade.
   claim if @grades[grade].offer(@stem, from, from + length) is some(cents) {
     @logs == old @logs + [Log { start: from, end: from + length, grade, cents }]
+      and @rejects == old @rejects
+  }
+
+  // Any other is marked as a reject, and downgraded.
+  claim if succeeds and @grades[grade].offer(@stem, from, from + length) is none {
+    is_paid_least(@logs[place], @stem, @grades)
+      and @rejects.last() is some(reject)
+      and reject.log == place
+      and reject.cut_for == grade
+      and @rejects == old @rejects + [reject]
   }
 
   end = @end_of_piece(length)
@@ -71,7 +131,11 @@ fn Tree.end_of_piece(self, length: PieceLength) -> Cm {
 fn downgraded(stem: Stem, grades: [Grade], start: Cm, end: Cm) -> Log? {
   require start <= end <= stem.length
   claim if result is some(log) {
-    log.start == start and log.end == end and bucking.is_sold(log, stem, grades)
+    log.start == start and log.end == end and is_sold(log, stem, grades)
+  }
+
+  claim every grade in grades {
+    if grade.offer(stem, start, end) is some(cents) { result is some(log) and log.cents <= cents }
   }
 
   var cheapest: Log? = none

@@ -46,3 +46,11 @@ test "a reject is paid as its species' cheapest grade that it meets, or not at a
     Reject { log: 1, cut_for: 1, miss: :wrong_length },
   ]
 }
+
+test "a reject's cheapest grade may be listed first, and of two that tie, the first is named" {
+  dear = Grade { ..pulp(), name: "dear", prices: [PriceRow { top_mm: 0, eur_per_m3: [99] }] }
+  grades = [sawlog(), pulp(), dear, Grade { ..pulp(), name: "twin" }]
+  var tree = Tree("1", "pine", stem_of([(0, 200), (1000, 200)]), grades, 1)
+  tree.cut_log(499, 0)
+  expect tree.logs == [Log { start: 0, end: 499, grade: 1, cents: 470 }]
+}
