@@ -1,3 +1,4 @@
+import random
 import ./helpers { pulp, sawlog }
 
 const stems = "stem,species,position_cm,diameter_mm\nA1,pine,0,200\nA1,pine,1000,180\n"
@@ -74,4 +75,87 @@ test refusal {
   :cuts, "500", "0"                               => "length_cm: must be at least 1, on line 3"
   :cuts, "500", "969"                             => "accepted"
   :cuts, "500", "970"                             => "line 3: with saw cuts of 1 cm, this piece ends at 1001 cm, but stem A1 is 1000 cm long"
+}
+
+// With so few names, the rows of different stems are often mixed together.
+table Name | species: Str {
+  a        | "pine"
+  b        | "spruce"
+  c        | "pine"
+}
+
+table Product | heading: Str | length: Int {
+  offcut      | "waste"      | 30
+  long        | "sawlog"     | 500
+  short       | "pulp"       | 300
+}
+
+type Few = Int where 0 <= it <= 3
+type Cuts = List<(Name, Product, Few)> where it.size <= 10
+type Zones = List<(Name, Few)> where it.size <= 4
+
+test "each row of a mixed-up day goes to its own stem" (
+  pieces: Cuts,
+  zones: Zones,
+  kerf: Few,
+  seed: u64,
+) {
+  // Every log is valid, and each species lists its grades in another order.
+  grades = [
+    sawlog(),
+    Grade { ..pulp(), species: "spruce" },
+    pulp(),
+    Grade { ..sawlog(), species: "spruce" },
+  ]
+  var rng = random.new(seed), readings = List<(Name, Reading)>()
+  for name in Name.all {
+    for at in [0, 700, 1500] {
+      readings.push((name, Reading { at, diameter: 390 - Int(name) - at / 10 }))
+    }
+  }
+
+  var shuffled = copy readings
+  rng.shuffle(edit shuffled)
+  stems_text = "stem,species,position_cm,diameter_mm\n"
+    + shuffled
+      .map(((name, reading)) => "{name.name},{name.species},{reading.at},{reading.diameter}\n")
+      .join("")
+  defects_text = "stem,defect,from_cm,to_cm\n"
+    + zones.map(((name, n)) => "{name.name},crook,{400 * n},{400 * n + 5}\n").join("")
+  cuts_text = "stem,length_cm,grade\n"
+    + pieces
+      .map(((name, product, over)) => "{name.name},{product.length + over},{product.heading}\n")
+      .join("")
+
+  var used = [0; 3], logs = List<(Name, Int, Int, Text)>()
+  for row, (name, product, over) in pieces {
+    start = used[Int(name)]
+    end = start + product.length + over
+    if end > 1500 {
+      expect parse(stems_text, defects_text, cuts_text, grades, kerf) fails Mistake {
+        table: :cuts,
+        message: "line {row + 2}: with saw cuts of {kerf} cm, this piece ends at {end} cm, but stem {name.name} is 1500 cm long",
+      }
+
+      return
+    }
+
+    if product != :offcut { logs.push((name, start, end, product.heading)) }
+    used[Int(name)] = end + kerf
+  }
+
+  trees = parse(stems_text, defects_text, cuts_text, grades, kerf)
+  names = Set.of(shuffled.map(row => row.0)).keys()
+  expect trees.map(felled => felled.name) == names.map(name => "{name.name}")
+  for i, name in names {
+    felled = trees[i]
+    expect felled.species == name.species and felled.kerf == kerf and felled.rejects == []
+    expect felled.stem.readings == readings.filter(row => row.0 == name).map(row => row.1)
+    expect felled.stem.zones == zones
+      .filter(row => row.0 == name)
+      .map(((_, n)) => Zone { kind: "crook", from: 400 * n, to: 400 * n + 5 })
+    expect felled.logs.map(
+      log => (name, Int(log.start), Int(log.end), felled.grades[log.grade].name)
+    ) == logs.filter(log => log.0 == name)
+  }
 }
