@@ -21,7 +21,9 @@
 
 ## Other rules
 - Stems, species, grades, defects and column headings match in any case, and species, grades and
-  defects are shown in lower case. Other columns, and blank rows, are ignored.
+  defects are shown in lower case. Other columns are ignored, but two with the same heading are a
+  mistake.
+- A row with nothing but spaces and separators is ignored, even above the headings.
 - A file that isn't UTF-8 is read as Latin-1.
 - Readings and defect zones may come in any order. Two readings at one position are a mistake.
 - The first mistake stops the run. A piece or a zone that goes past its stem's top is one, and so is

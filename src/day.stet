@@ -127,7 +127,8 @@ fn for_each_row<T: csv.Csv + Owned>(table: Table, text: Str, handle: fn(T) fails
   }
 
   {
-    var reader = csv.named_reader(text, csv.guess_separator(text))
+    rows = with_blank_rows_emptied(text)
+    var reader = csv.named_reader(rows, csv.guess_separator(rows))
     reader.rename_columns(name => name.trim().lower_ascii())
     for column in csv.column_names<T>() {
       if not reader.names.has(column) {
@@ -148,4 +149,18 @@ fn for_each_row<T: csv.Csv + Owned>(table: Table, text: Str, handle: fn(T) fails
       csv.RecordError(problem) => fail Mistake { table, message: "{problem}" }
     }
   }
+}
+
+const spaces_and_separators = ascii_set(" \t\r,;|")
+
+// The reader skips an empty line, but would take one that has spaces or separators for a row, or
+// for the headings. Each line keeps its number.
+fn with_blank_rows_emptied(text: Str) -> Text {
+  var rows = ""
+  for line in text.trim_prefix("\u{feff}").split('\n') {
+    if not line.bytes.all(byte => spaces_and_separators.has(byte)) { rows.add(line) }
+    rows.push('\n')
+  }
+
+  rows
 }

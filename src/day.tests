@@ -29,6 +29,16 @@ test "a spreadsheet's habits make no difference" {
   expect felled.logs == tidy.logs
 }
 
+test "a blank row is ignored, however many cells it has and wherever it is" {
+  blank = each("", "  ", ",", " ,\t, , ", ",,,,,,", "\r")
+  mark = each("", "\u{feff}")
+  separator = each(",", ";")
+  spaced = [stems, defects, cuts].map(
+    text => "{mark}{blank}\n{text.replace("\n", "\n{blank}\n")}".replace(",", separator)
+  )
+  expect parse_day(spaced[0], spaced[1], spaced[2]) == parse_day(stems, defects, cuts)
+}
+
 test "a stem may have no cuts, and be of a species that nobody buys" {
   trees = parse_day(stems + "B,aspen,0,90\nB,aspen,500,60\n", none, cuts)
   expect trees.map(felled => (felled.name, felled.logs.size, felled.grades.size))
@@ -63,6 +73,10 @@ test refusal {
   :stems, "pine,0", "pine,10"                     => "stem A1 has no reading at 0 cm, its butt"
   :stems, "A1,pine,1000,180\n", ""                => "stem A1 has only one reading"
   :stems, "1000", "0"                             => "stem A1 has two readings at 0 cm"
+  :stems, "\nA1,pine,1000", "\n ,\n\nA1,pine,x"   => "position_cm: must be a whole number, on line 5"
+  :stems, "species", "species,STEM"               => "two columns have the same name, on line 1"
+  :stems, stems, ",,\n"                           => "there's no column stem"
+  :defects, "A1,rot,0,30", `"","","",""`          => "accepted"
   :defects, "A1,rot,0,30\n", ""                   => "accepted"
   :defects, "A1", "A2"                            => "line 2: there are no readings for stem A2"
   :defects, "rot", ""                             => "line 2: the defect needs a name"
