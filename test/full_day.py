@@ -13,6 +13,7 @@ import xml.etree.ElementTree as xml
 
 STEMS = int(sys.argv[1]) if len(sys.argv) > 1 else 1500
 KERF = 1
+PLOT_LEFT, PLOT_WIDTH = 84, 900
 PRICES = os.path.join(os.path.dirname(__file__), "..", "example", "prices.json")
 SVG = "{http://www.w3.org/2000/svg}"
 
@@ -106,10 +107,58 @@ def drawn_logs(panel):
     return bands
 
 
+def shapes(panel, css_class):
+    return [shape for shape in panel.iter() if shape.get("class", "").split()[:1] == [css_class]]
+
+
+def points(line):
+    return [tuple(map(float, point.split(","))) for point in line.get("points").split()]
+
+
+def is_near(drawn, exact):
+    """Pixels are written to a tenth."""
+    return all(abs(a - b) < 0.051
+               for got, wanted in zip(drawn, exact, strict=True) for a, b in zip(got, wanted))
+
+
+def check_picture(panel, stem, actual, best):
+    """Every shape is where its numbers say, on the day's length scale and its own diameter scale."""
+    def x(cm):
+        return PLOT_LEFT + PLOT_WIDTH * cm / LONGEST
+
+    def covers(css_class, stretches):
+        drawn = [(float(box.get("x")), float(box.get("width"))) for box in shapes(panel, css_class)]
+        return is_near(drawn, [(x(start), x(end) - x(start)) for start, end in stretches])
+
+    assert covers("waste", [(0, stem.length)] * 2)
+    assert covers("log", [log[:2] for log in actual + best])
+    assert covers("defect", [zone[1:] for zone in sorted(stem.zones, key=lambda zone: zone[1])])
+    assert covers("reject", [(start, end) for start, end, name in stem.cuts
+                             if name != "waste" and stem.cents(start, end, name) is None])
+
+    levels = [int(label.removesuffix(" mm")) for label in texts(panel, "tick right")]
+    grid = [points(line) for line in shapes(panel, "grid")]
+    heights = [left[1] for left, right in grid if left[1] == right[1]]
+
+    def y(mm):
+        return heights[0] + (heights[-1] - heights[0]) * mm / levels[-1]
+
+    assert is_near([heights], [map(y, levels)]) and len(heights) == len(levels)
+    assert max(mm for _, mm in stem.readings) <= levels[-1]
+    assert is_near([left for left, right in grid if left[0] == right[0]],
+                   [(x(100 * int(label.removesuffix(" m"))), heights[-1])
+                    for label in texts(panel, "tick middle")])
+
+    [measured], [smoothed] = shapes(panel, "measured"), shapes(panel, "smoothed")
+    assert is_near(points(measured), [(x(cm), y(mm)) for cm, mm in stem.readings])
+    assert is_near(points(smoothed), [(x(cm), y(stem.diameters[cm])) for cm, _ in stem.readings])
+
+
 def check(panel, stem):
     """Returns the stem's loss."""
     stem.measure()
     actual, best = drawn_logs(panel)
+    check_picture(panel, stem, actual, best)
     assert [(start, end, cents) for start, end, _, cents in actual] == [
         (start, end, stem.paid(start, end, name)) for start, end, name in stem.cuts
         if name != "waste"]
@@ -132,6 +181,7 @@ def check(panel, stem):
 
 rng = random.Random(1)
 stems = {str(number): Stem(rng) for number in range(STEMS)}
+LONGEST = max(stem.length for stem in stems.values())
 write("stems.csv", "stem,species,position_cm,diameter_mm",
       ((name, stem.species, *reading) for name, stem in stems.items() for reading in stem.readings))
 write("defects.csv", "stem,defect,from_cm,to_cm",
@@ -142,11 +192,15 @@ subprocess.run([os.environ["PROGRAM"], "--stems", "stems.csv", "--defects", "def
                 "--cuts", "cuts.csv", "--prices", PRICES, "-o", "day.svg"], check=True)
 
 chart = xml.parse("day.svg").getroot()
-losses = []
+losses, bottom = [], 0
 for panel in chart.findall(SVG + "g"):
     for heading in texts(panel, "heading"):
         losses.append(check(panel, stems.pop(re.search(r"Stem (\d+),", heading)[1])))
+        top = int(re.search(r" (\d+)\)", panel.get("transform"))[1])
+        assert top >= bottom, "a panel hides the one before it"
+        bottom = top + float(shapes(panel, "card")[0].get("height"))
 
 assert not stems, "a stem was left out"
+assert bottom <= int(chart.get("height")), "a panel is off the page"
 assert losses == sorted(losses, reverse=True)
 assert [cents_in(text) for text in texts(chart, "title right bad")] == [sum(losses)]
