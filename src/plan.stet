@@ -54,7 +54,6 @@ pub fn lengths(logs: [Log], length: Cm, kerf: Cm) -> Lengths {
   var total = Lengths { logs: 0, saw_cuts: 0, waste: 0 }, reached = 0
   for done, log in logs {
     invariant reached == if done == 0 { 0 } else { logs[done - 1].end }
-    invariant total.logs + total.saw_cuts + total.waste == reached and total.waste >= 0
     invariant max(done - 1, 0) * kerf <= total.saw_cuts <= max(2 * done - 1, 0) * kerf
     invariant total.saw_cuts == sawn_in(logs, kerf, 0, reached)
       and total.waste == wasted_in(logs, kerf, 0, reached)

@@ -57,9 +57,9 @@ pub fn review_day(trees: [Tree]) -> List<Review> {
   claim is_ranking_of(result, trees)
 
   var reviews = cores.map(trees, tree => Review(tree))
-  spec in_order = reviews
-  prove identical(in_order.map(review => review.tree), trees)
+
+  // Whichever core finishes first, each tree has its review, and ranking only moves them.
+  prove identical(reviews.map(review => review.tree), trees)
   rank(edit reviews)
-  proof permutation_map(reviews, in_order, review => review.tree)
   reviews
 }

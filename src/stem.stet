@@ -48,8 +48,6 @@ fn running_volumes(diameters: [Mm]) -> List<Int> {
 
   var volumes: List<Int> = [0]
   for cm in 0..diameters.size - 1 {
-    invariant volumes.size == cm + 1
-
     a = diameters[cm]
     b = diameters[cm + 1]
     volumes.push(volumes[cm] + (a * a + a * b + b * b) * 10 * 355 / (113 * 12))

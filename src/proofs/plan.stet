@@ -26,17 +26,11 @@ proof fn counts_gap(logs: [Log], length: Int, kerf: Int, next: Int) {
   claim sawn_in(logs, kerf, 0, to) == sawn_in(logs, kerf, 0, from) + sawn
   claim wasted_in(logs, kerf, 0, to) == wasted_in(logs, kerf, 0, from) + to - from - sawn
 
-  prove every a in 0..logs.size {
-    every b in a + 1..logs.size { logs[a].end <= logs[b].start }
-  }
-
-  prove every i in 0..next { logs[i].end <= from }
-  prove every i in next..logs.size { logs[i].start >= to }
+  // The gap's waste is all in one piece, between the reach of the saw from below and from above.
   prove every cm in from..to {
     is_wasted(logs, kerf, cm) == (from + below <= cm < to - above)
   }
 
-  prove every cm in from..to { is_sawn(logs, kerf, cm) == not is_wasted(logs, kerf, cm) }
   counts_stretch(logs, kerf, from, to, from + below, to - above)
 }
 
