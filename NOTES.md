@@ -9,6 +9,9 @@
 - **Should a reading that's too thin be smoothed out too?** The spec names only bumps, and filling
   a dip could suggest a log that's really too thin. So it's believed, and lowers the stem above it.
   If that hides over a meter of readings by more than 10 mm, there's a warning.
+- **Is a swelling that's no thicker than the readings below it a bump?** It can't be told from a
+  stem that tapers slowly there, so it's believed, and so is the reading at the butt. Rule 4 doesn't
+  cover those.
 
 ## Rules that must always hold
 1. Logs, saw cuts and waste add up to the stem's length in whole centimeters.
