@@ -43,6 +43,7 @@ claim before io.save_or_print(_, _) {
 
 claim never uses files except [io.read, io.is_same_file, io.save_or_print]
 claim never uses io.save_or_print except [run]
+claim never uses Stdout except [io.save_or_print, cli.read, cli.report]  // cli prints --help.
 
 fn mistake(file: cli.File, message: Str) -> Failure {
   Failure { exit_code: mistake_in_file, message: "{file.text()}: {message}" }
