@@ -59,6 +59,16 @@ test "no input is overwritten" with scenarios {
   })
 }
 
+test "an option that's given twice is refused, so no named file is dropped" with scenarios {
+  name = each("stems", "defects", "cuts", "prices")
+  with_tool(() => {
+    write_file("morning", "old")
+    expect run_command("--{name} morning {inputs} -o morning")
+      == refused(2, "--{name} was given twice (see --help)")
+    expect read_file("morning") == "old"
+  })
+}
+
 test "the defects may be left out, and the other inputs are still safe" with scenarios {
   others = "--stems stems --cuts cuts --prices prices"
   file = each("stems", "cuts", "prices")
