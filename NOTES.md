@@ -44,4 +44,4 @@
 - If the actual plan is as good as any, and all its logs are worth something, it's the suggestion.
 - Equal losses keep the order of the stems file.
 - All panels have the same length scale, and each has its own diameter scale.
-- `--out` can't name one of the inputs.
+- `--out` can't name one of the inputs, and no option may be given twice.

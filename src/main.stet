@@ -128,7 +128,7 @@ fn run(options: Options) {
 fn main() -> u8 {
   claim if run called { (result == 0) == (io.save_or_print returned _) }
 
-  options = cli.read<Options>("stemcuts") catch e { return cli.report(e) }
+  options = cli.read<Options>("stemcuts", reject_repeats: true) catch e { return cli.report(e) }
   run(options) catch failure {
     return io.report(failure.exit_code, "stemcuts: {system.unquoted_line(failure.message)}")
   }
