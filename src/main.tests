@@ -116,6 +116,18 @@ test "a doubt is printed as a warning, and written in the chart" with scenarios 
   })
 }
 
+test "a misspelled species gets a warning, even if no log was cut from it" with scenarios {
+  doubt = "The price list has no grades for brich, so this stem is worth nothing."
+  pieces = each("", "1,300,waste\n")
+  with_tool(() => {
+    write_file("stems", stems.replace("birch", "brich"))
+    write_file("cuts", "stem,length_cm,grade\n{pieces}")
+    run = run_command(inputs)
+    expect run.exit_code == 0 and run.stderr == "stemcuts: warning: stem 1: {doubt}\n"
+    expect run.stdout.contains(">{doubt}<")
+  })
+}
+
 test "Finnish names match between Latin-1 and UTF-8, with or without its mark" with scenarios {
   with_tool(() => {
     write_file("stems", concat([
