@@ -28,5 +28,13 @@ fn about_defects(tree: Tree, price_list: [Grade]) -> List<Text> {
 }
 
 pub fn about(tree: Tree, price_list: [Grade]) -> List<Text> {
+  // A name that the price list doesn't know never changes a tree's value without a warning.
+  claim if every grade in price_list { grade.species != tree.species } { not result.is_empty() }
+  claim every zone in tree.stem.zones {
+    if every grade in price_list { not grade.max_defect_cm.has(zone.kind) } {
+      not result.is_empty()
+    }
+  }
+
   about_readings(tree.stem) + about_defects(tree, price_list)
 }
