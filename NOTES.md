@@ -36,8 +36,8 @@
   a cubic millimeter, and the log to a cubic centimeter.
 - A stem with no cuts was all wasted. One of a species that has no grades is worth nothing.
 - Overlapping zones of one defect count once. A log may end exactly where a zone begins.
-- A defect that the price list never mentions gets a warning. Warnings go to standard error and in
-  the stem's panel, and don't change the exit code.
+- A species or a defect that the price list never mentions gets a warning. Warnings go to standard
+  error and in the stem's panel, and don't change the exit code.
 - If the top readings are a bump, the diameter below them goes on to the top.
 - Only cuts at a log's ends count as saw cuts, so one between two offcuts counts as waste. Where
   less than a kerf is left, as at the very top, the saw takes just that.

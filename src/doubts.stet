@@ -19,8 +19,22 @@ fn about_readings(stem: Stem) -> List<Text> {
     )
 }
 
+// A misspelled species would look like a stem on which nothing was lost.
+fn about_species(tree: Tree, price_list: [Grade]) -> List<Text> {
+  if price_list.any(grade => grade.species == tree.species) { return [] }
+  ["The price list has no grades for {tree.species}, so this stem is worth nothing."]
+}
+
+spec fn has_unknown_defect(tree: Tree, price_list: [Grade]) -> Bool {
+  any zone in tree.stem.zones {
+    every grade in price_list { not grade.max_defect_cm.has(zone.kind) }
+  }
+}
+
 // A misspelled defect would be allowed in no log at all.
 fn about_defects(tree: Tree, price_list: [Grade]) -> List<Text> {
+  claim if has_unknown_defect(tree, price_list) { not result.is_empty() }
+
   Set.of(tree.stem.zones.map(zone => zone.kind))
     .keys()
     .filter(kind => not price_list.any(grade => grade.max_defect_cm.has(kind)))
@@ -30,11 +44,7 @@ fn about_defects(tree: Tree, price_list: [Grade]) -> List<Text> {
 pub fn about(tree: Tree, price_list: [Grade]) -> List<Text> {
   // A name that the price list doesn't know never changes a tree's value without a warning.
   claim if every grade in price_list { grade.species != tree.species } { not result.is_empty() }
-  claim every zone in tree.stem.zones {
-    if every grade in price_list { not grade.max_defect_cm.has(zone.kind) } {
-      not result.is_empty()
-    }
-  }
+  claim if has_unknown_defect(tree, price_list) { not result.is_empty() }
 
-  about_readings(tree.stem) + about_defects(tree, price_list)
+  about_readings(tree.stem) + about_species(tree, price_list) + about_defects(tree, price_list)
 }
