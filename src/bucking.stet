@@ -139,6 +139,9 @@ fn best_choice(start: Cm, best: [Int], stem: Stem, grades: [Grade], kerf: Cm) ->
   claim result.is_reached(start, best, stem, grades, kerf) and result.total >= best[start + 1]
   claim every grade in grades { none_beats(result.total, grade, start, best, stem, kerf) }
 
+  // However its lengths overlap, a grade costs at most one appraisal for each centimeter.
+  claim Grade.appraise.calls.size <= grades.size * (stem.length - start)
+
   var choice = Choice { log: none, total: best[start + 1] }
   for index, grade in grades {
     spec before = choice.total
