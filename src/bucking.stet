@@ -144,20 +144,27 @@ fn best_choice(start: Cm, best: [Int], stem: Stem, grades: [Grade], kerf: Cm) ->
 
   var choice = Choice { log: none, total: best[start + 1] }
   for index, grade in grades {
+    invariant Grade.appraise.calls.size <= index * (stem.length - start)
+
     spec before = choice.total
     for column, length in grade.lengths_cm {
       invariant choice.is_reached(start, best, stem, grades, kerf) and choice.total >= before
       invariant every end in start + 1..=stem.length {
         if grade.offer(stem, start, end) is some(cents)
-            and (any i in 0..column {
-              grade.lengths_cm[i] <= end - start <= grade.lengths_cm[i] + grade.overlength_cm
-            }) {
+            and (column == grade.lengths_cm.size or end - start < grade.lengths_cm[column]) {
           cents + best[end + kerf] <= choice.total
         }
       }
 
+      invariant Grade.appraise.calls.size <= (index + 1) * (stem.length - start)
+      invariant if column < grade.lengths_cm.size {
+        Grade.appraise.calls.size < index * (stem.length - start) + grade.lengths_cm[column]
+      }
+
       spec so_far = choice.total
-      for end in start + length..min(start + length + grade.overlength_cm, stem.length) + 1 {
+      for end in start + length..min(start + grade.longest_in(column), stem.length) + 1 {
+        invariant Grade.appraise.calls.size <= (index + 1) * (stem.length - start)
+        invariant Grade.appraise.calls.size < index * (stem.length - start) + end - start
         invariant choice.is_reached(start, best, stem, grades, kerf) and choice.total >= so_far
         invariant every tried in start + length..end {
           if grade.offer(stem, start, tried) is some(cents) {

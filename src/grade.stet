@@ -64,6 +64,16 @@ pub spec fn Grade.offer(self, stem: Stem, start: Int, end: Int) -> Int? {
   volume_mm3(stem.diameters, start, end) / 1000 * price / 1_000_000
 }
 
+// The longest log that's priced under the length at `column`. Its overlength ends where the next
+// length begins.
+pub fn Grade.longest_in(self, column: Size) -> Int {
+  require column < @lengths_cm.size
+
+  with_overlength = @lengths_cm[column] + @overlength_cm
+  next = @lengths_cm.get(column + 1) else return with_overlength
+  min(with_overlength, next - 1)
+}
+
 pub type Miss = wrong_length | too_thin | too_thick | defective | size_not_bought
 pub type Appraisal = worth(cents: Int) | misses(Miss)
 
