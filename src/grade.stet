@@ -74,6 +74,12 @@ pub fn Grade.longest_in(self, column: Size) -> Int {
   min(with_overlength, next - 1)
 }
 
+// The thinnest top that has a price at this length, or none if no top has.
+pub fn Grade.thinnest_top(self, length: Int) -> Mm? {
+  column = try @lengths_cm.find_last_where(listed => listed <= length)
+  @prices.first_where(row => row.eur_per_m3[column] > 0)?.top_mm
+}
+
 pub type Miss = wrong_length | too_thin | too_thick | defective | size_not_bought
 pub type Appraisal = worth(cents: Int) | misses(Miss)
 

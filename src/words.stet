@@ -18,12 +18,14 @@ pub fn loss(cents: Int) -> Text {
 pub fn reject_remark(tree: Tree, reject: Reject) -> Text {
   log = tree.logs[reject.log]
   grade = tree.grades[reject.cut_for]
+  length = log.end - log.start
   top = tree.stem.diameters[log.end]
   reason = match reject.miss {
-    :wrong_length => "{log.end - log.start} cm isn't one of its lengths"
-    :too_thin => "the top is {top} mm, and has to be {grade.prices[0].top_mm}"
+    :wrong_length => "{length} cm isn't one of its lengths"
+    :too_thin if grade.thinnest_top(length) is some(needed) =>
+      "the top is {top} mm, and has to be {needed}"
+    :too_thin | :size_not_bought => "there's no price for {length} cm with a top of {top} mm"
     :too_thick => "the butt is too thick, at {tree.stem.diameters[log.start]} mm"
-    :size_not_bought => "there's no price for {log.end - log.start} cm with a top of {top} mm"
     :defective => {
       kind = tree.stem.excess_defect(log.start, log.end, grade.max_defect_cm)
         else panic("it's defective")
