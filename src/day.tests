@@ -29,6 +29,12 @@ test "a spreadsheet's habits make no difference" {
   expect felled.logs == tidy.logs
 }
 
+test "a heading may have commas, in a table that's separated by semicolons" {
+  noted = "stem;length_cm;grade;note (rot, crook, sweep, fork, other)\n"
+    + "A1;30;waste;rot, soft\nA1;500;sawlog;sound, straight\n"
+  expect parse_day(stems, defects, noted) == parse_day(stems, defects, cuts)
+}
+
 test "a blank row is ignored, however many cells it has and wherever it is" {
   blank = each("", "  ", ",", " ,\t, , ", ",,,,,,", "\r")
   mark = each("", "\u{feff}")
