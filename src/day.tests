@@ -35,6 +35,42 @@ test "a heading may have commas, in a table that's separated by semicolons" {
   expect parse_day(stems, defects, noted) == parse_day(stems, defects, cuts)
 }
 
+// A heading or a cell that's full of other tables' separators.
+table Mark  | text: Str {
+  comma     | ", "
+  semicolon | "; "
+  tab       | "\t"
+  bar       | "|"
+  quote     | "\""
+}
+
+type Note = List<(Mark, Few)> where it.size <= 3
+
+fn note_text(note: Note) -> Text {
+  note.map(((mark, n)) => "x{mark.text}".repeat(3 * n)).join("")
+}
+
+test "an unused column makes no difference, whatever it holds" (
+  heading: Note,
+  cell: Note,
+  place: Few,
+) {
+  separator: csv.Separator = each(',', ';', '\t', '|')
+  no_defects = "stem,defect,from_cm,to_cm\n"
+  noted = [stems, no_defects, cuts].map(text => {
+    var out = csv.Writer.for_programs(separator)
+    for number, line in text.lines() {
+      var cells = line.split(',').map(part => "{part}")
+      cells.insert(place, note_text(if number == 0 { heading } else { cell }))
+      out.write_row(cells)
+    }
+
+    out.take_text()
+  })
+
+  expect parse_day(noted[0], noted[1], noted[2]) == parse_day(stems, no_defects, cuts)
+}
+
 test "a blank row is ignored, however many cells it has and wherever it is" {
   blank = each("", "  ", ",", " ,\t, , ", ",,,,,,", "\r")
   mark = each("", "\u{feff}")
