@@ -120,7 +120,6 @@ data BadRow { reason: Text }
 
 fn unmeasured(stem: Str) -> BadRow { BadRow { reason: "there are no readings for stem {stem}" } }
 
-// Takes any separator that a spreadsheet writes, since a Finnish one uses semicolons.
 fn for_each_row<T: csv.Csv + Owned>(table: Table, text: Str, handle: fn(T) fails BadRow) {
   if text.is_blank() {
     fail Mistake { table, message: "the file is empty, and needs at least its headings" }
@@ -128,8 +127,8 @@ fn for_each_row<T: csv.Csv + Owned>(table: Table, text: Str, handle: fn(T) fails
 
   {
     rows = with_blank_rows_emptied(text)
-    var reader = csv.named_reader(rows, csv.guess_separator(rows))
-    reader.rename_columns(name => name.trim().lower_ascii())
+    var reader = csv.named_reader(rows, separator_of(rows, csv.column_names<T>()))
+    reader.rename_columns(column_name)
     for column in csv.column_names<T>() {
       if not reader.names.has(column) {
         fail Mistake { table, message: "there's no column {column}" }
@@ -149,6 +148,22 @@ fn for_each_row<T: csv.Csv + Owned>(table: Table, text: Str, handle: fn(T) fails
       csv.RecordError(problem) => fail Mistake { table, message: "{problem}" }
     }
   }
+}
+
+fn column_name(heading: Str) -> Text { heading.trim().lower_ascii() }
+
+// Takes any separator that a spreadsheet writes, since a Finnish one uses semicolons. An unused
+// column can mislead the guess, so that gives way to one that finds more of the headings.
+fn separator_of(text: Str, columns: [Text]) -> csv.Separator {
+  separators: [csv.Separator; 5] = [csv.guess_separator(text), ',', ';', '\t', '|']
+  separators.max_by(separator => columns_found(text, separator, columns))
+    else panic("there are separators")
+}
+
+fn columns_found(text: Str, separator: csv.Separator, columns: [Text]) -> Int {
+  var reader = csv.reader(text, separator)
+  _ = reader.next() catch csv.ParseError(_) { return 0 }
+  columns.count(column => reader.row.any(heading => column_name(heading) == column))
 }
 
 const spaces_and_separators = ascii_set(" \t\r,;|")
