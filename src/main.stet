@@ -126,7 +126,7 @@ fn run(options: Options) {
 }
 
 fn main() -> u8 {
-  claim if run called { (result == 0) == (io.save_or_print returned _) }
+  claim cli.read failed _ or (result == 0) == (io.save_or_print returned _)
 
   options = cli.read<Options>("stemcuts", reject_repeats: true) catch e { return cli.report(e) }
   run(options) catch failure {
