@@ -21,3 +21,10 @@ for link in soft.svg hard.svg; do
   [ "$(cat error)" = "stemcuts: --out would overwrite stems.csv" ]
   cmp stems.csv "$(dirname "$0")"/../example/stems.csv
 done
+
+# A chart that can't be written exits with 3, even if its path can't be looked up.
+ln -s loop loop
+code=0
+"$PROGRAM" $inputs -o loop/day.svg 2> error || code=$?
+[ $code = 3 ]
+grep -qF "couldn't write the chart" error
