@@ -128,6 +128,11 @@ fn run(options: Options) {
 fn main() -> u8 {
   claim cli.read failed _ or (result == 0) == (io.save_or_print returned _)
 
+  // The exit code blames her files or her options only if they're at fault.
+  claim cli.read failed _ or (result == 1) == (price_list.parse failed _ or day.parse failed _)
+  claim cli.read failed _ or (result == 2) == (io.read failed _ or io.is_same_file returned true)
+  claim cli.read failed _ or result <= 3
+
   options = cli.read<Options>("stemcuts", reject_repeats: true) catch e { return cli.report(e) }
   run(options) catch failure {
     return io.report(failure.exit_code, "stemcuts: {system.unquoted_line(failure.message)}")
