@@ -49,6 +49,10 @@ fn mistake(file: cli.File, message: Str) -> Failure {
   Failure { exit_code: mistake_in_file, message: "{file.text()}: {message}" }
 }
 
+fn cannot_write(error: io.Error) -> Failure {
+  Failure { exit_code: output_lost, message: "couldn't write the chart: {error}" }
+}
+
 // A spreadsheet on Windows may save ä and ö as Latin-1.
 fn read_text(file: cli.File) -> Text {
   bytes = io.read(file.path()) catch e { fail Failure { exit_code: cannot_start, message: "{e}" } }
@@ -78,14 +82,12 @@ fn Options.file_of(self, table: day.Table) -> cli.File {
   }
 }
 
+// The inputs have been read by now, so a path that can't be looked up is the chart's.
 fn refuse_to_overwrite_input(options: Options) {
   out = options.out else return
   for input in [some(options.stems), options.defects, options.cuts, options.prices] {
     file = input else continue
-    is_input = io.is_same_file(out.path(), file.path()) catch e {
-      fail Failure { exit_code: cannot_start, message: "{e}" }
-    }
-
+    is_input = io.is_same_file(out.path(), file.path()) catch e { fail cannot_write(e) }
     if is_input {
       fail Failure { exit_code: cannot_start, message: "--out would overwrite {file.text()}" }
     }
@@ -110,9 +112,9 @@ fn run(options: Options) {
       and any read_day(_, _) returned trees { review.is_ranking_of(reviews, trees) }
   }
 
-  refuse_to_overwrite_input(options)
   grades = read_prices(options.prices)
   trees = read_day(options, grades)
+  refuse_to_overwrite_input(options)
   for tree in trees {
     for doubt in doubts.about(tree, grades) {
       Log.line("stemcuts: warning: {system.unquoted_line("stem {tree.name}: {doubt}")}")
@@ -120,9 +122,7 @@ fn run(options: Options) {
   }
 
   image = chart.draw(review.review_day(trees), grades, options.worst)
-  io.save_or_print(options.out?.path(), add => add(image)) catch e {
-    fail Failure { exit_code: output_lost, message: "couldn't write the chart: {e}" }
-  }
+  io.save_or_print(options.out?.path(), add => add(image)) catch e { fail cannot_write(e) }
 }
 
 fn main() -> u8 {
