@@ -8,10 +8,21 @@
   meter for its length and top diameter. So the best plan often uses the overlength.
 - **Should a reading that's too thin be smoothed out too?** The spec names only bumps, and filling
   a dip could suggest a log that's really too thin. So it's believed, and lowers the stem above it.
-  If that hides over a meter of readings by more than 10 mm, there's a warning.
+  If that hides a run of readings by more than 10 mm, and its first and last are over a meter apart,
+  there's a warning. A single hidden reading gets none: with only 30 mm at the butt (for 300) and
+  150 mm at 15 m, the stem is worth nothing. A limit on a bump's height would catch that.
 - **Is a swelling that's no thicker than the readings below it a bump?** It can't be told from a
   stem that tapers slowly there, so it's believed, and so is the reading at the butt. Rule 4 doesn't
-  cover those.
+  cover those. With readings a meter apart, 155, 155 and 135 mm can pass a sawlog whose top is really
+  145. A fitted taper curve would remove more swellings, but would change true readings too.
+- **How thick is a stem whose top readings are a bump?** The diameter below them goes on to the top,
+  which is the most that it could be, so rule 4 doesn't cover this either. With 165, 155 and 170 mm
+  a meter apart, the top is taken for 155. Continuing the taper would give 145, and no sawlog.
+- **Should a grade that's never used get a warning?** One whose species is misspelled in the price
+  list, or whose `max_diameter_mm` is under its thinnest top, is silently left out of the best plans,
+  so the losses look smaller. A warning would also come on any day without that species.
+- **May two unused columns have the same heading?** They're refused, like any two. They could be
+  ignored.
 
 ## Rules that must always hold
 1. Logs, saw cuts and waste add up to the stem's length in whole centimeters.
@@ -38,7 +49,7 @@
 - Overlapping zones of one defect count once. A log may end exactly where a zone begins.
 - A species or a defect that the price list never mentions gets a warning. Warnings go to standard
   error and in the stem's panel, and don't change the exit code.
-- If the top readings are a bump, the diameter below them goes on to the top.
+- A reject that's too thin is told the thinnest top that has a price at its length.
 - Only cuts at a log's ends count as saw cuts, so one between two offcuts counts as waste. Where
   less than a kerf is left, as at the very top, the saw takes just that.
 - If the actual plan is as good as any, and all its logs are worth something, it's the suggestion.
