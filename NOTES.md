@@ -1,29 +1,5 @@
 # Notes
 
-## Open questions
-- **What is an actual log worth if it misses the grade that it was cut for?** The spec doesn't
-  say. It's paid as the cheapest grade that it does meet, as a mill pays for a reject, and is worth
-  nothing if it meets none.
-- **How is a log paid for?** By its whole solid volume, overlength included, at the price per cubic
-  meter for its length and top diameter. So the best plan often uses the overlength.
-- **Should a reading that's too thin be smoothed out too?** The spec names only bumps, and filling
-  a dip could suggest a log that's really too thin. So it's believed, and lowers the stem above it.
-  If that hides a run of readings by more than 10 mm, and its first and last are over a meter apart,
-  there's a warning. A single hidden reading gets none: with only 30 mm at the butt (for 300) and
-  150 mm at 15 m, the stem is worth nothing. A limit on a bump's height would catch that.
-- **Is a swelling that's no thicker than the readings below it a bump?** It can't be told from a
-  stem that tapers slowly there, so it's believed, and so is the reading at the butt. Rule 4 doesn't
-  cover those. With readings a meter apart, 155, 155 and 135 mm can pass a sawlog whose top is really
-  145. A fitted taper curve would remove more swellings, but would change true readings too.
-- **How thick is a stem whose top readings are a bump?** The diameter below them goes on to the top,
-  which is the most that it could be, so rule 4 doesn't cover this either. With 165, 155 and 170 mm
-  a meter apart, the top is taken for 155. Continuing the taper would give 145, and no sawlog.
-- **Should a grade that's never used get a warning?** One whose species is misspelled in the price
-  list, or whose `max_diameter_mm` is under its thinnest top, is silently left out of the best plans,
-  so the losses look smaller. A warning would also come on any day without that species.
-- **May two unused columns have the same heading?** They're refused, like any two. They could be
-  ignored.
-
 ## Rules that must always hold
 1. Logs, saw cuts and waste add up to the stem's length in whole centimeters.
 2. Every suggested log meets its grade's length, diameter and defect limits.
@@ -36,7 +12,7 @@
 ## Other rules
 - Stems, species, grades, defects and column headings match in any case, and species, grades and
   defects are shown in lower case. Other columns are ignored, but two with the same heading are a
-  mistake.
+  mistake, even if neither is used.
 - A row with nothing but spaces and separators is ignored, even above the headings.
 - A file that isn't UTF-8 is read as Latin-1.
 - Readings and defect zones may come in any order. Two readings at one position are a mistake.
@@ -45,6 +21,16 @@
 - A length may be up to 150 m, a diameter up to 15 m, and a price up to €100,000 per m³.
 - Volume is added up a centimeter at a time, as cut cones with π as 355/113. Each is rounded down to
   a cubic millimeter, and the log to a cubic centimeter.
+- A log is paid for its whole solid volume, overlength included, so the best plan often uses the
+  overlength.
+- An actual log that misses its grade is paid as the cheapest grade that it does meet, and is worth
+  nothing if it meets none.
+- A reading that's too thin is believed, and lowers the stem above it. If that hides a run of
+  readings by more than 10 mm, and its first and last are over a meter apart, there's a warning.
+- A swelling that's no thicker than the readings below it is believed, and so is the reading at the
+  butt. Neither counts as a bump under rule 4.
+- If the top readings are a bump, the diameter below them goes on to the top, though the real stem
+  may be thinner there.
 - A stem with no cuts was all wasted. One of a species that has no grades is worth nothing.
 - Overlapping zones of one defect count once. A log may end exactly where a zone begins.
 - A species or a defect that the price list never mentions gets a warning. Warnings go to standard
