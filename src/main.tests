@@ -128,6 +128,48 @@ test "a misspelled species gets a warning, even if no log was cut from it" with 
   })
 }
 
+// A grade that buys logs of 490 cm at one price.
+fn listing(species: Str, name: Str, top_mm: Int, price: Int) -> Text {
+  """
+    \{"species": "{species}", "name": "{name}", "lengths_cm": [490],
+      "prices": [\{"top_mm": {top_mm}, "eur_per_m3": [{price}]}]}
+    """
+}
+
+const pine_sawlog = listing("pine", "sawlog", 150, 80)
+
+// Saves the chart of one pine with these readings, which was cut into three sawlogs.
+fn run_on_pine(readings: [(Int, Int)], grades: [Text]) -> CommandResult {
+  rows = readings.map(((at, diameter)) => "1,pine,{at},{diameter}\n")
+  write_file("stems", "stem,species,position_cm,diameter_mm\n{rows.join("")}")
+  write_file("cuts", "stem,length_cm,grade\n{"1,490,sawlog\n".repeat(3)}")
+  write_file("prices", "[{grades.join(", ")}]")
+  run_command("--stems stems --cuts cuts --prices prices -o day.svg")
+}
+
+fn saved_chart() -> Text { read_file("day.svg") else panic("the chart was saved") }
+
+test "a mistyped reading gets one warning, which is in the chart too" with scenarios {
+  too_high = "too much for a branch. Is it mistyped, or a reading below it too thin?"
+  cases: List<(List<(Int, Int)>, Text)> = [
+    ([(0, 30), (1500, 150)], "The bump at 1500 cm is 120 mm high, {too_high}"),
+    (
+      [(0, 300), (300, 320), (600, 240), (900, 261), (1200, 180), (1350, 900), (1500, 150)],
+      "The bump at 900 cm is 51 mm high, {too_high}",
+    ),
+    (
+      [(0, 30), (700, 230), (1500, 150)],
+      "The bump from 700 to 1500 cm is too long for a branch. Is a reading below it too thin?",
+    ),
+  ]
+  (readings, doubt) = each(cases)
+  with_tool(() => {
+    expect run_on_pine(readings, [pine_sawlog])
+      == CommandResult { stderr: "stemcuts: warning: stem 1: {doubt}\n" }
+    expect saved_chart().contains(">{doubt}<") and saved_chart().count("The bump") == 1
+  })
+}
+
 test "Finnish names match between Latin-1 and UTF-8, with or without its mark" with scenarios {
   with_tool(() => {
     write_file("stems", concat([
