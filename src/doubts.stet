@@ -42,6 +42,13 @@ fn about_defects(tree: Tree, price_list: [Grade]) -> List<Text> {
 }
 
 pub fn about(tree: Tree, price_list: [Grade]) -> List<Text> {
+  // Smoothing never takes more than 50 mm off a reading without a warning.
+  claim every reading in tree.stem.readings {
+    if reading.diameter > tree.stem.diameters[reading.at] + 50 {
+      any doubt in result { doubt.starts_with("The bump ") }
+    }
+  }
+
   // A name that the price list doesn't know never changes a tree's value without a warning.
   claim if every grade in price_list { grade.species != tree.species } { not result.is_empty() }
   claim if has_unknown_defect(tree, price_list) { not result.is_empty() }
