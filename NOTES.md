@@ -8,6 +8,8 @@
    and is never thicker than what was measured.
 5. The stems on which I lost most come first, and none is left out unless I ask.
 6. A mistake in my files is reported, and never turns into a chart or costs me a file.
+7. A stem with a reading more than 50 mm over its smoothed diameter always has a warning about its
+   readings.
 
 ## Other rules
 - Stems, species, grades, defects and column headings match in any case, and species, grades and
@@ -25,8 +27,7 @@
   overlength.
 - An actual log that misses its grade is paid as the cheapest grade that it does meet, and is worth
   nothing if it meets none.
-- A reading that's too thin is believed, and lowers the stem above it. If that hides a run of
-  readings by more than 10 mm, and its first and last are over a meter apart, there's a warning.
+- A reading that's too thin is believed, and lowers the stem above it.
 - A swelling that's no thicker than the readings below it is believed, and so is the reading at the
   butt. Neither counts as a bump under rule 4.
 - If the top readings are a bump, the diameter below them goes on to the top, though the real stem

@@ -1,18 +1,39 @@
 // Finds input that's valid but probably wrong, and that would quietly change a tree's value.
 import ./grade { Grade }
+import ./profile { Reading }
 import ./stem { Stem }
 import ./tree { Tree }
 
-// A branch bump is shorter than this.
+// A branch bump is no longer or higher than this.
 const longest_bump_cm = 100
+const highest_bump_mm = 50
 
 // Readings this close to the smoothed line are ordinary noise.
 const noise_mm = 10
 
-// One reading that's too thin makes all the true ones above it look like a long bump.
+fn bump_mm(stem: Stem, reading: Reading) -> Int { reading.diameter - stem.diameters[reading.at] }
+
+// One reading that's too thin makes all the true ones above it look like a long bump, or like a
+// high one if there are few of them.
 fn about_readings(stem: Stem) -> List<Text> {
+  claim every doubt in result { doubt.starts_with("The bump ") }
+  claim every reading in stem.readings {
+    if bump_mm(stem, reading) > highest_bump_mm { not result.is_empty() }
+  }
+
+  too_long = about_long_bumps(stem)
+  if not too_long.is_empty() { return too_long }
+
+  high =
+    stem.readings.first_where(reading => bump_mm(stem, reading) > highest_bump_mm) else return []
+  [
+    "The bump at {high.at} cm is {bump_mm(stem, high)} mm high, too much for a branch. Is it mistyped, or a reading below it too thin?",
+  ]
+}
+
+fn about_long_bumps(stem: Stem) -> List<Text> {
   stem.readings
-    .split_where(reading => reading.diameter - stem.diameters[reading.at] <= noise_mm)
+    .split_where(reading => bump_mm(stem, reading) <= noise_mm)
     .filter(run => run.size > 0 and run[run.size - 1].at - run[0].at > longest_bump_cm)
     .map(
       run => "The bump from {run[0].at} to {run[run.size - 1].at} cm is too long for a branch. Is a reading below it too thin?"

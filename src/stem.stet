@@ -66,6 +66,7 @@ pub type Stem {
   defects: List<Defect>,
 }
   claim @length == @readings[@readings.size - 1].at
+  claim every reading in @readings { reading.at <= @length }
   claim @diameters.size == @length + 1 and @diameters == profile.smooth(@readings)
   claim every cm in 1..@diameters.size { @diameters[cm] <= @diameters[cm - 1] }
   claim @running_mm3.size == @length + 1
