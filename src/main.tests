@@ -170,6 +170,32 @@ test "a mistyped reading gets one warning, which is in the chart too" with scena
   })
 }
 
+const pine: List<(Int, Int)> = [(0, 300), (1500, 150)]
+
+fn no_stems(species: Str) -> Text {
+  "stemcuts: warning: These species in the price list have no stems: {species}.\n"
+}
+
+test "the price list's species without stems are named once, and not in the chart" with scenarios {
+  cases: List<(List<Text>, Text)> = [
+    ([listing("pien", "butt log", 240, 104), pine_sawlog], "pien"),
+    (
+      [
+        listing("Spruce", "sawlog", 160, 77),
+        pine_sawlog,
+        listing("birch", "veneer log", 180, 67),
+        listing("spruce", "pulpwood", 70, 32),
+      ],
+      "spruce, birch",
+    ),
+  ]
+  (grades, named) = each(cases)
+  with_tool(() => {
+    expect run_on_pine(pine, grades) == CommandResult { stderr: no_stems(named) }
+    expect not saved_chart().contains("no stems")
+  })
+}
+
 test "Finnish names match between Latin-1 and UTF-8, with or without its mark" with scenarios {
   with_tool(() => {
     write_file("stems", concat([
