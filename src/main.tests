@@ -196,6 +196,46 @@ test "the price list's species without stems are named once, and not in the char
   })
 }
 
+table Spelling | typed: Str | species: Str {
+  pine         | "pine"     | "pine"
+  shouted      | " PINE"    | "pine"
+  slip         | "pien"     | "pien"
+  birch        | "Birch"    | "birch"
+  finnish      | "MÄNTY"    | "mänty"
+}
+
+type Spellings = List<Spelling> where 1 <= it.size <= 4
+
+test "a species that's in only one of the files is named, whether or not it's drawn" (
+  felled: Spellings,
+  listed: Spellings,
+) with scenarios {
+  var rows = "stem,species,position_cm,diameter_mm\n", warnings = ""
+  for n, each in felled {
+    rows.add("{n},{each.typed},0,200\n{n},{each.typed},500,180\n")
+    if not listed.any(other => other.species == each.species) {
+      warnings.add(
+        "stemcuts: warning: stem {n}: The price list has no grades for {each.species}, so this stem is worth nothing.\n"
+      )
+    }
+  }
+
+  var grades = List<Text>(), unused = List<Text>()
+  for n, each in listed {
+    grades.push(listing(each.typed, "grade {n}", 150, 80))
+    if not felled.any(other => other.species == each.species) { unused.push_unique(each.species) }
+  }
+
+  if not unused.is_empty() { warnings.add(no_stems(unused.join(", "))) }
+  with_tool(() => {
+    write_file("stems", rows)
+    write_file("cuts", "stem,length_cm,grade\n")
+    write_file("prices", "[{grades.join(", ")}]")
+    expect run_command("--stems stems --cuts cuts --prices prices --worst 1 -o day.svg")
+      == CommandResult { stderr: warnings }
+  })
+}
+
 test "Finnish names match between Latin-1 and UTF-8, with or without its mark" with scenarios {
   with_tool(() => {
     write_file("stems", concat([
