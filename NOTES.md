@@ -10,6 +10,7 @@
 6. A mistake in my files is reported, and never turns into a chart or costs me a file.
 7. A stem with a reading more than 50 mm over its smoothed diameter always has a warning about its
    readings.
+8. A species that's in only one of my price list and my stems is always named in a warning.
 
 ## Other rules
 - Stems, species, grades, defects and column headings match in any case, and species, grades and
@@ -34,8 +35,9 @@
   may be thinner there.
 - A stem with no cuts was all wasted. One of a species that has no grades is worth nothing.
 - Overlapping zones of one defect count once. A log may end exactly where a zone begins.
-- A species or a defect that the price list never mentions gets a warning. Warnings go to standard
-  error and in the stem's panel, and don't change the exit code.
+- A species or a defect that the price list never mentions gets a warning.
+- The price list's species that have no stems are named once each, in its order, after the stems'
+  warnings. A stem that `--worst` doesn't draw still counts.
 - A reject that's too thin is told the thinnest top that has a price at its length.
 - Only cuts at a log's ends count as saw cuts, so one between two offcuts counts as waste. Where
   less than a kerf is left, as at the very top, the saw takes just that.

@@ -4,6 +4,8 @@ import ./profile { Reading }
 import ./stem { Stem }
 import ./tree { Tree }
 
+part proofs/doubts
+
 // A branch bump is no longer or higher than this.
 const longest_bump_cm = 100
 const highest_bump_mm = 50
@@ -42,6 +44,8 @@ fn about_long_bumps(stem: Stem) -> List<Text> {
 
 // A misspelled species would look like a stem on which nothing was lost.
 fn about_species(tree: Tree, price_list: [Grade]) -> List<Text> {
+  claim every doubt in result { doubt.contains(tree.species) }
+
   if price_list.any(grade => grade.species == tree.species) { return [] }
   ["The price list has no grades for {tree.species}, so this stem is worth nothing."]
 }
@@ -71,8 +75,42 @@ pub fn about(tree: Tree, price_list: [Grade]) -> List<Text> {
   }
 
   // A name that the price list doesn't know never changes a tree's value without a warning.
-  claim if every grade in price_list { grade.species != tree.species } { not result.is_empty() }
+  claim if every grade in price_list { grade.species != tree.species } {
+    any doubt in result { doubt.contains(tree.species) }
+  }
+
   claim if has_unknown_defect(tree, price_list) { not result.is_empty() }
 
   about_readings(tree.stem) + about_species(tree, price_list) + about_defects(tree, price_list)
+}
+
+fn species_without_stems(price_list: [Grade], trees: [Tree]) -> List<Text> {
+  claim every species: Text {
+    result.has(species)
+      == (price_list.any(grade => grade.species == species)
+        and not trees.any(tree => tree.species == species))
+  }
+
+  felled = Set.of(trees.map(tree => tree.species))
+  Set.of(price_list.map(grade => grade.species)).difference(felled).keys()
+}
+
+// A grade whose species is misspelled is offered to no stem, so the losses would look smaller.
+pub fn about_price_list(price_list: [Grade], trees: [Tree]) -> Text? {
+  claim every grade in price_list {
+    trees.any(tree => tree.species == grade.species)
+      or (result is some(text) and text.contains(grade.species))
+  }
+
+  unused = species_without_stems(price_list, trees)
+  if unused.is_empty() { return none }
+
+  opening = "These species in the price list have no stems: "
+  doubt = "{opening}{unused.join(", ")}."
+  prove every at, species in unused { doubt.contains(species) } by {
+    lists_each(unused, ", ", at)
+    stays_inside(opening, unused.join(", "), ".", species)
+  }
+
+  doubt
 }

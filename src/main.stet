@@ -94,6 +94,8 @@ fn refuse_to_overwrite_input(options: Options) {
   }
 }
 
+fn warn(doubt: Str) { Log.line("stemcuts: warning: {system.unquoted_line(doubt)}") }
+
 fn run(options: Options) {
   // The chart goes where it was asked for, and only once no input was found to be that same file.
   claim before io.save_or_print(target, _) {
@@ -116,10 +118,10 @@ fn run(options: Options) {
   trees = read_day(options, grades)
   refuse_to_overwrite_input(options)
   for tree in trees {
-    for doubt in doubts.about(tree, grades) {
-      Log.line("stemcuts: warning: {system.unquoted_line("stem {tree.name}: {doubt}")}")
-    }
+    for doubt in doubts.about(tree, grades) { warn("stem {tree.name}: {doubt}") }
   }
+
+  if doubts.about_price_list(grades, trees) is some(doubt) { warn(doubt) }
 
   image = chart.draw(review.review_day(trees), grades, options.worst)
   io.save_or_print(options.out?.path(), add => add(image)) catch e { fail cannot_write(e) }

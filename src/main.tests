@@ -25,12 +25,19 @@ fn refused(exit_code: u8, message: Str) -> CommandResult {
   CommandResult { exit_code, stderr: "stemcuts: {message}\n" }
 }
 
+fn no_stems(species: Str) -> Text {
+  "stemcuts: warning: These species in the price list have no stems: {species}.\n"
+}
+
+// The example's price list has three species, and the one stem here is a birch.
+const only_birch = no_stems("pine, spruce")
+
 test "the chart is printed, or saved" with scenarios {
   with_tool(() => {
     printed = run_command(inputs)
-    expect printed.exit_code == 0 and printed.stderr == ""
+    expect printed.exit_code == 0 and printed.stderr == only_birch
     expect printed.stdout.starts_with("<svg ") and printed.stdout.contains("1. Stem 1, birch")
-    expect run_command("{inputs} -o day.svg") == CommandResult {}
+    expect run_command("{inputs} -o day.svg") == CommandResult { stderr: only_birch }
     expect read_file("day.svg") == printed.stdout
   })
 }
@@ -74,7 +81,7 @@ test "the defects may be left out, and the other inputs are still safe" with sce
   file = each("stems", "cuts", "prices")
   with_tool(() => {
     expect run_command("{others} -o {file}") == refused(2, "--out would overwrite {file}")
-    expect run_command("{others} -o day.svg") == CommandResult {}
+    expect run_command("{others} -o day.svg") == CommandResult { stderr: only_birch }
     write_file("defects", "stem,defect,from_cm,to_cm\n")
     expect read_file("day.svg") == run_command(inputs).stdout
   })
@@ -84,8 +91,9 @@ test "a missing file or folder is reported" with scenarios {
   with_tool(() => {
     expect run_command("--stems x --cuts cuts --prices prices")
       == refused(2, `"x": no such file or folder`)
+    lost = refused(3, `couldn't write the chart: "x/day.svg": no such file or folder`)
     expect run_command("{inputs} -o x/day.svg")
-      == refused(3, `couldn't write the chart: "x/day.svg": no such file or folder`)
+      == CommandResult { ..lost, stderr: only_birch + lost.stderr }
   })
 }
 
@@ -111,7 +119,7 @@ test "a doubt is printed as a warning, and written in the chart" with scenarios 
   with_tool(() => {
     write_file("defects", defects.replace("crook", "crok"))
     run = run_command(inputs)
-    expect run.exit_code == 0 and run.stderr == "stemcuts: warning: stem 1: {doubt}\n"
+    expect run.exit_code == 0 and run.stderr == "stemcuts: warning: stem 1: {doubt}\n{only_birch}"
     expect run.stdout.contains(">{doubt}<")
   })
 }
@@ -123,7 +131,8 @@ test "a misspelled species gets a warning, even if no log was cut from it" with 
     write_file("stems", stems.replace("birch", "brich"))
     write_file("cuts", "stem,length_cm,grade\n{pieces}")
     run = run_command(inputs)
-    expect run.exit_code == 0 and run.stderr == "stemcuts: warning: stem 1: {doubt}\n"
+    expect run.exit_code == 0
+      and run.stderr == "stemcuts: warning: stem 1: {doubt}\n{no_stems("pine, spruce, birch")}"
     expect run.stdout.contains(">{doubt}<")
   })
 }
@@ -171,10 +180,6 @@ test "a mistyped reading gets one warning, which is in the chart too" with scena
 }
 
 const pine: List<(Int, Int)> = [(0, 300), (1500, 150)]
-
-fn no_stems(species: Str) -> Text {
-  "stemcuts: warning: These species in the price list have no stems: {species}.\n"
-}
 
 test "the price list's species without stems are named once, and not in the chart" with scenarios {
   cases: List<(List<Text>, Text)> = [
