@@ -241,6 +241,36 @@ test "a species that's in only one of the files is named, whether or not it's dr
   })
 }
 
+fn with_max_diameter(grade: Str, mm: Int) -> Text {
+  grade.replace(`"prices"`, "\"max_diameter_mm\": {mm}, \"prices\"")
+}
+
+test "a grade that no log can meet is a mistake, whatever its species" with scenarios {
+  (grades, message) = each(
+    (
+      [with_max_diameter(listing("pine", "butt log", 240, 104), 60), pine_sawlog],
+      "pine butt log has a max_diameter_mm of 60, which is under its first top_mm of 240",
+    ),
+    (
+      [pine_sawlog, with_max_diameter(listing("birch", "veneer log", 180, 67), 179)],
+      "birch veneer log has a max_diameter_mm of 179, which is under its first top_mm of 180",
+    ),
+  )
+  with_tool(() => {
+    expect run_on_pine(pine, grades) == refused(1, "prices: {message}")
+    expect read_file("day.svg") is none
+  })
+}
+
+test "a grade may have just one diameter, or be turned off" with scenarios {
+  (price, max_diameter) = each((104, 240), (0, 600), (0, 60))
+  butt_log = with_max_diameter(listing("pine", "butt log", 240, price), max_diameter)
+  with_tool(() => {
+    expect run_on_pine(pine, [butt_log, pine_sawlog]) == CommandResult {}
+    expect saved_chart().contains(">Nothing lost<")
+  })
+}
+
 test "Finnish names match between Latin-1 and UTF-8, with or without its mark" with scenarios {
   with_tool(() => {
     write_file("stems", concat([
