@@ -1,4 +1,6 @@
-import ./helpers { sawlog }
+import ./grade { Price, PriceRow }
+import ./helpers { sawlog, stem_of }
+import ./profile { Mm }
 
 const sample = """
   \{
@@ -35,4 +37,27 @@ test refusal_after {
   "[0, 70]", "[-1, 70]"             => `"[0].prices[0].eur_per_m3[0]": must be 0 to 100000`
   "[0, 70]", "[0, 70.125]"          => `"[0].prices[0].eur_per_m3[1]": must have at most 2 digits after the point`
   "max_diameter_mm", "max_diameter" => `"[0]": line 3: max_diameter isn't allowed here. Did you mean max_diameter_mm?`
+}
+
+type Few = Int where 0 <= it <= 4
+
+// For each row of prices, whether it buys 400 and 500 cm.
+type Bought = List<[Bool; 2]> where 1 <= it.size <= 3
+
+test "a grade is refused exactly if it has a price, and every log is too thin or too thick" (
+  first_top: Few,
+  limit: Few?,
+  bought: Bought,
+) {
+  prices = List.filled_by(bought.size, row => PriceRow {
+    top_mm: first_top + row,
+    eur_per_m3: bought[row].map(is_bought => Price.units(Int(is_bought))),
+  })
+
+  grade = Grade { ..sawlog(), max_diameter_mm: limit.map(mm => Mm(mm)), prices }
+  cylinders = List.filled_by(8, mm => stem_of([(0, mm), (500, mm)]))
+  nothing_fits =
+    cylinders.all(stem => grade.appraise(stem, 0, 500) is :misses(:too_thin | :too_thick))
+  is_refused = refusal(json.encode([grade])) != "accepted"
+  expect is_refused == (nothing_fits and bought.any(row => row.has(true)))
 }
