@@ -1,5 +1,9 @@
 # Notes
 
+## Open questions
+- **Is a `max_diameter_mm` under the first `top_mm` a mistake in a grade that's turned off?** A grade
+  whose prices are all 0 is allowed, so it's accepted for now. It's refused once it has a price.
+
 ## Rules that must always hold
 1. Logs, saw cuts and waste add up to the stem's length in whole centimeters.
 2. Every suggested log meets its grade's length, diameter and defect limits.

@@ -42,10 +42,24 @@ pub fn parse(text: Str) -> List<Grade> {
       fail Mistake { message: "{grade.species} {grade.name} is listed twice" }
     }
 
+    check_diameters(grade)
     grades.push(grade)
   }
 
   grades
+}
+
+// A grade that no log can meet would be left out of the best plans, so the losses would look
+// smaller. One that has no price is left out on purpose.
+fn check_diameters(grade: Grade) {
+  limit = grade.max_diameter_mm else return
+  top = grade.prices[0].top_mm
+  has_price = grade.prices.any(row => row.eur_per_m3.any(price => price > 0))
+  if limit < top and has_price {
+    fail Mistake {
+      message: "{grade.species} {grade.name} has a max_diameter_mm of {limit}, which is under its first top_mm of {top}",
+    }
+  }
 }
 
 fn with_plain_names(grade: Grade) -> Grade {
