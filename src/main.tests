@@ -285,6 +285,37 @@ test "Finnish names match between Latin-1 and UTF-8, with or without its mark" w
   })
 }
 
+fn utf16(text: Str, is_big_endian: Bool) -> List<u8> {
+  var bytes = List<u8>()
+  for char in "\u{feff}{text}".chars {
+    if is_big_endian { bytes.put_be16(u16(Int(char))) } else { bytes.put_le16(u16(Int(char))) }
+  }
+
+  bytes
+}
+
+test "a file that's saved as UTF-16 is refused as such" with scenarios {
+  file = each("stems", "defects", "cuts", "prices")
+  is_big_endian = each(false, true)
+  is_empty = each(false, true)
+  with_tool(() => {
+    text = read_file(file) else panic("it was written")
+    write_file(file, utf16(if is_empty { "" } else { text }, is_big_endian))
+    expect run_command("{inputs} -o day.svg")
+      == refused(1, "{file}: the file is UTF-16, so save it as UTF-8")
+    expect read_file("day.svg") is none
+  })
+}
+
+test "a file that has only half of a UTF-16 mark is read as Latin-1" with scenarios {
+  heading: [u8; 2] = each([0xff, 0xff], [0xfe, 0xfe], [0xff, 'x'], [0xfe, 'x'])
+  with_tool(() => {
+    plain = run_command(inputs)
+    write_file("defects", concat([heading, ",stem,defect,from_cm,to_cm\n,1,crook,100,130\n"]))
+    expect run_command(inputs) == plain
+  })
+}
+
 test "whatever fails, the saved chart is the old one or the new one" with scenarios {
   with_tool(() => {
     write_file("day.svg", "old")
