@@ -21,7 +21,8 @@
   defects are shown in lower case. Other columns are ignored, but two with the same heading are a
   mistake, even if neither is used.
 - A row with nothing but spaces and separators is ignored, even above the headings.
-- A file that isn't UTF-8 is read as Latin-1.
+- A file that begins with a UTF-16 byte order mark, in either order, is a mistake. Any other that
+  isn't UTF-8 is read as Latin-1.
 - Readings and defect zones may come in any order. Two readings at one position are a mistake.
 - The first mistake stops the run. A piece or a zone that goes past its stem's top is one, and so is
   a stem with no readings, or a grade that the price list doesn't have for that species.

@@ -68,6 +68,10 @@ fn cannot_write(error: io.Error) -> Failure {
 // A spreadsheet on Windows may save ä and ö as Latin-1.
 fn read_text(file: cli.File) -> Text {
   bytes = io.read(file.path()) catch e { fail Failure { exit_code: cannot_start, message: "{e}" } }
+  if bytes.starts_with([0xff, 0xfe]) or bytes.starts_with([0xfe, 0xff]) {
+    fail mistake(file, "the file is UTF-16, so save it as UTF-8")
+  }
+
   bytes.utf8() else Text.from_latin1(bytes)
 }
 
