@@ -15,6 +15,7 @@
 7. A stem with a reading more than 50 mm over its smoothed diameter always has a warning about its
    readings.
 8. A species that's in only one of my price list and my stems is always named in a warning.
+9. A warning never changes a plan, a value, the order of the stems or the exit code.
 
 ## Other rules
 - Stems, species, grades, defects and column headings match in any case, and species, grades and

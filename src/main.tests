@@ -241,6 +241,32 @@ test "a species that's in only one of the files is named, whether or not it's dr
   })
 }
 
+// The lines of a chart that give its stems' order, its logs and its sums.
+fn findings(image: Str) -> List<Str> {
+  image.lines().filter(line => line.contains("€") or line.contains("class='heading"))
+}
+
+test "warnings change no plan, value, order or exit code" with scenarios {
+  three = "stem,species,position_cm,diameter_mm\n"
+    + "a,pine,0,200\na,pine,500,200\nb,pine,0,200\nb,pine,990,200\nc,pine,0,200\nc,pine,500,200\n"
+  name = each("a", "b", "c")
+  bump = each("{name},pine,100,900\n", "{name},pine,100,220\n{name},pine,300,220\n")
+  command = "--stems stems --cuts cuts --prices prices"
+  with_tool(() => {
+    write_file("stems", three)
+    write_file("cuts", "stem,length_cm,grade\nb,490,sawlog\n")
+    write_file("prices", "[{pine_sawlog}]")
+    quiet = run_command(command)
+    expect quiet.exit_code == 0 and quiet.stderr == ""
+
+    write_file("stems", three + bump)
+    write_file("prices", "[{listing("pien", "butt log", 0, 104)}, {pine_sawlog}]")
+    warned = run_command(command)
+    expect warned.exit_code == 0 and warned.stderr.lines().size == 2
+    expect findings(warned.stdout) == findings(quiet.stdout)
+  })
+}
+
 fn with_max_diameter(grade: Str, mm: Int) -> Text {
   grade.replace(`"prices"`, "\"max_diameter_mm\": {mm}, \"prices\"")
 }

@@ -28,3 +28,13 @@ code=0
 "$PROGRAM" $inputs -o loop/day.svg 2> error || code=$?
 [ $code = 3 ]
 grep -qF "couldn't write the chart" error
+
+# However long a warning is, it's all there. If it can't be written, the chart is saved anyway.
+grades=$(seq -f '{"species": "species %g", "name": "pulpwood", "lengths_cm": [270], "prices": [{"top_mm": 60, "eur_per_m3": [30]}]},' 1000)
+{ echo "[$grades"; tail -n +2 prices.json; } > long.json
+inputs="--stems stems.csv --defects defects.csv --cuts cuts.csv --prices long.json"
+"$PROGRAM" $inputs -o warned.svg 2> error
+named=$(seq -s ', ' -f 'species %g' 1000)
+[ "$(cat error)" = "stemcuts: warning: These species in the price list have no stems: $named." ]
+"$PROGRAM" $inputs -o unwarned.svg 2> /dev/full
+cmp warned.svg unwarned.svg
