@@ -4,8 +4,6 @@ import ./profile { Reading }
 import ./stem { Stem }
 import ./tree { Tree }
 
-part proofs/doubts
-
 // A branch bump is no longer or higher than this.
 const longest_bump_cm = 100
 const highest_bump_mm = 50
@@ -105,12 +103,14 @@ pub fn about_price_list(price_list: [Grade], trees: [Tree]) -> Text? {
   unused = species_without_stems(price_list, trees)
   if unused.is_empty() { return none }
 
-  opening = "These species in the price list have no stems: "
-  doubt = "{opening}{unused.join(", ")}."
-  prove every at, species in unused { doubt.contains(species) } by {
-    lists_each(unused, ", ", at)
-    stays_inside(opening, unused.join(", "), ".", species)
-  }
-
+  doubt = "These species in the price list have no stems: {unused.join(", ")}."
+  prove every at, species in unused { doubt.contains(species) } by { lists_each(unused, ", ", at) }
   doubt
+}
+
+proof fn lists_each(names: [[u8]], separator: [u8], at: Int) {
+  require 0 <= at < names.size
+  claim names.join(separator).contains(names[at])
+
+  if at < names.size - 1 { lists_each(names[..names.size - 1], separator, at) }
 }
