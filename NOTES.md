@@ -1,8 +1,8 @@
 # Notes
 
 ## Open questions
-- **Is a `max_diameter_mm` under the first `top_mm` a mistake in a grade that's turned off?** A grade
-  whose prices are all 0 is allowed, so it's accepted for now. It's refused once it has a price.
+- **Do the bars of different species share their scale?** The ticket asks for "one scale". For now a
+  cubic meter is as long in every species, so a species with little wood has short bars.
 
 ## Rules that must always hold
 1. Logs, saw cuts and waste add up to the stem's length in whole centimeters.
@@ -16,8 +16,11 @@
    readings.
 8. A species that's in only one of my price list and my stems is always named in a warning.
 9. A warning never changes a plan, a value, the order of the stems or the exit code.
+10. No cause is ever negative, and a stem's four causes add up to its loss, to the cent.
+11. Over the whole day, the chart and both tables agree on what each plan is worth.
 
 ## Other rules
+- A grade that's turned off may have any maximum diameter.
 - Stems, species, grades, defects and column headings match in any case, and species, grades and
   defects are shown in lower case. Other columns are ignored, but two with the same heading are a
   mistake, even if neither is used.
@@ -50,4 +53,11 @@
 - If the actual plan is as good as any, and all its logs are worth something, it's the suggestion.
 - Equal losses keep the order of the stems file.
 - All panels have the same length scale, and each has its own diameter scale.
+- The day's loss by cause shows all four causes, even those that are 0.
+- A bar's share is rounded down to a tenth of a percent, and is left out if its species has no volume.
+- A log that meets a grade counts under it in the bars and the table, even if it's paid under a cent.
+- A stems file that's separated by tabs or bars gets a table with commas. The other files'
+  separators make no difference.
+- A name in a table is never altered, so a spreadsheet may read one such as `007` or `=1` as a
+  number or a formula.
 - `--out` can't name one of the inputs, and no option may be given twice.
