@@ -26,10 +26,55 @@ pub fn best_plan(stem: Stem, grades: [Grade], kerf: Cm) -> List<Log> {
     if is_possible(rival, stem, grades, kerf) { worth(rival) <= worth(result) }
   }
 
-  table = fill_table(stem, grades, kerf)
-  var logs = List<Log>(), at = 0
-  while at < stem.length {
-    invariant 0 <= at <= stem.length + kerf and worth(logs) + table.best[at] == table.best[0]
+  best_within(0, stem.length, stem, grades, kerf)
+}
+
+pub spec fn keeps(logs: [Log], kept: [Log]) -> Bool {
+  every log in kept { logs.has(log) }
+}
+
+// Returns the most valuable plan that has the `kept` logs. The others are cut from the wood around
+// those, a whole saw cut clear of them.
+pub fn best_plan_keeping(kept: [Log], stem: Stem, grades: [Grade], kerf: Cm) -> List<Log> {
+  proved require is_possible(kept, stem, grades, kerf)
+  claim is_possible(result, stem, grades, kerf) and keeps(result, kept)
+  claim every rival: List<Log> {
+    if is_possible(rival, stem, grades, kerf) and keeps(rival, kept) {
+      worth(rival) <= worth(result)
+    }
+  }
+
+  var logs = List<Log>(), from = 0
+  for log in kept {
+    logs.append(best_within(from, log.start - kerf, stem, grades, kerf))
+    logs.push(log)
+    from = log.end + kerf
+  }
+
+  logs + best_within(from, stem.length, stem, grades, kerf)
+}
+
+spec fn lies_within(logs: [Log], from: Int, to: Int) -> Bool {
+  every log in logs { from <= log.start and log.end <= to }
+}
+
+// Returns the most valuable logs that the stretch from..to can give, which may be empty.
+fn best_within(from: Int, to: Int, stem: Stem, grades: [Grade], kerf: Cm) -> List<Log> {
+  require 0 <= from and to <= stem.length
+  claim fits(result, stem.length, kerf) and lies_within(result, from, to)
+  claim every log in result { is_sold(log, stem, grades) }
+  claim every rival: List<Log> {
+    if is_possible(rival, stem, grades, kerf) and lies_within(rival, from, to) {
+      worth(rival) <= worth(result)
+    }
+  }
+
+  if from >= to { return [] }
+
+  table = fill_table(from, to, stem, grades, kerf)
+  var logs = List<Log>(), at = from
+  while at < to {
+    invariant from <= at <= to + kerf and worth(logs) + table.best[at] == table.best[from]
     invariant logs.is_empty() or logs[logs.size - 1].end + kerf <= at
 
     if table.first_log[at] is some(log) {
@@ -41,27 +86,32 @@ pub fn best_plan(stem: Stem, grades: [Grade], kerf: Cm) -> List<Log> {
   }
 
   prove every rival: List<Log> {
-    if is_possible(rival, stem, grades, kerf) { worth(rival) <= table.best[0] }
+    if is_possible(rival, stem, grades, kerf) and lies_within(rival, from, to) {
+      worth(rival) <= table.best[from]
+    }
   } by {
-    none_beats_table(table, rival, 0, stem, grades, kerf)
+    none_beats_table(table, rival, from, stem, grades, kerf)
   }
 
   logs
 }
 
-// `best[at]` is the most that the stem above `at` can bring. To get it, cut `first_log[at]`, or if
-// that's none, waste a centimeter. `best` goes on past the top, where a last saw cut may end.
-data Table { best: List<Int>, first_log: List<Log?> }
+// `best[at]` is the most that the stretch at..to can bring. To get it, cut `first_log[at]`, or if
+// that's none, waste a centimeter. `best` goes on past `to`, where a last saw cut may end.
+data Table { to: Cm, best: List<Int>, first_log: List<Log?> }
 
 // Following the table from `at` brings exactly `best[at]`.
 spec fn Table.is_reached_at(self, at: Int, stem: Stem, grades: [Grade], kerf: Int) -> Bool {
-  if not (0 <= at < stem.length and kerf >= 0 and @has_size(stem, kerf)) { return false }
+  if not (0 <= at < @to and kerf >= 0 and @has_size(kerf)) { return false }
   log = @first_log[at] else return @best[at] == @best[at + 1]
-  log.start == at and is_sold(log, stem, grades) and @best[at] == log.cents + @best[log.end + kerf]
+  log.start == at
+    and log.end <= @to
+    and is_sold(log, stem, grades)
+    and @best[at] == log.cents + @best[log.end + kerf]
 }
 
-spec fn Table.has_size(self, stem: Stem, kerf: Int) -> Bool {
-  @best.size == stem.length + kerf + 1 and @first_log.size == stem.length
+spec fn Table.has_size(self, kerf: Int) -> Bool {
+  @best.size == @to + kerf + 1 and @first_log.size == @to
 }
 
 // No log of this grade from `start`, followed by the best above it, brings more than `total`.
@@ -69,44 +119,44 @@ spec fn none_beats(
   total: Int,
   grade: Grade,
   start: Int,
+  to: Int,
   best: [Int],
   stem: Stem,
   kerf: Int,
 ) -> Bool {
-  start >= 0
-    and kerf >= 0
-    and best.size > stem.length + kerf
-    and every end in start + 1..=stem.length {
-      if grade.offer(stem, start, end) is some(cents) { cents + best[end + kerf] <= total }
-    }
+  start >= 0 and kerf >= 0 and best.size > to + kerf and every end in start + 1..=to {
+    if grade.offer(stem, start, end) is some(cents) { cents + best[end + kerf] <= total }
+  }
 }
 
 spec fn Table.is_unbeaten(self, from: Int, stem: Stem, grades: [Grade], kerf: Int) -> Bool {
   from >= 0
     and kerf >= 0
-    and @has_size(stem, kerf)
-    and (every at in stem.length..@best.size { @best[at] == 0 })
-    and (every at in from..stem.length { @best[at] >= @best[at + 1] })
-    and every at in from..stem.length {
-      every grade in grades { none_beats(@best[at], grade, at, @best, stem, kerf) }
+    and @has_size(kerf)
+    and (every at in @to..@best.size { @best[at] == 0 })
+    and (every at in from..@to { @best[at] >= @best[at + 1] })
+    and every at in from..@to {
+      every grade in grades { none_beats(@best[at], grade, at, @to, @best, stem, kerf) }
     }
 }
 
-fn fill_table(stem: Stem, grades: [Grade], kerf: Cm) -> Table {
-  claim result.is_unbeaten(0, stem, grades, kerf)
-  claim every at in 0..stem.length { result.is_reached_at(at, stem, grades, kerf) }
+fn fill_table(from: Cm, to: Cm, stem: Stem, grades: [Grade], kerf: Cm) -> Table {
+  require from <= to <= stem.length
+  claim result.to == to and result.is_unbeaten(from, stem, grades, kerf)
+  claim every at in from..to { result.is_reached_at(at, stem, grades, kerf) }
 
   var table = Table {
-    best: List.filled(stem.length + kerf + 1, 0),
-    first_log: List<Log?>.filled(stem.length, none),
+    to,
+    best: List.filled(to + kerf + 1, 0),
+    first_log: List<Log?>.filled(to, none),
   }
 
-  for start in reverse 0..stem.length {
+  for start in reverse from..to {
     // The table is finished above this point: no plan beats its totals, and some plan reaches each.
     invariant table.is_unbeaten(start, stem, grades, kerf)
-    invariant every at in start..stem.length { table.is_reached_at(at, stem, grades, kerf) }
+    invariant every at in start..to { table.is_reached_at(at, stem, grades, kerf) }
 
-    choice = best_choice(start, table.best, stem, grades, kerf)
+    choice = best_choice(start, to, table.best, stem, grades, kerf)
     table.best[start] = choice.total
     table.first_log[start] = choice.log
   }
@@ -114,58 +164,60 @@ fn fill_table(stem: Stem, grades: [Grade], kerf: Cm) -> Table {
   table
 }
 
-// What to do at one position, and what the stem from there up then brings.
+// What to do at one position, and what the stretch from there up then brings.
 data Choice { log: Log?, total: Int }
 
 spec fn Choice.is_reached(
   self,
   start: Int,
+  to: Int,
   best: [Int],
   stem: Stem,
   grades: [Grade],
   kerf: Int,
 ) -> Bool {
-  if not (0 <= start < stem.length and kerf >= 0 and best.size > stem.length + kerf) {
-    return false
-  }
+  if not (0 <= start < to and kerf >= 0 and best.size > to + kerf) { return false }
 
   log = @log else return @total == best[start + 1]
-  log.start == start and is_sold(log, stem, grades) and @total == log.cents + best[log.end + kerf]
+  log.start == start
+    and log.end <= to
+    and is_sold(log, stem, grades)
+    and @total == log.cents + best[log.end + kerf]
 }
 
-// Tries every log that could begin at `start`, given the best totals above it.
-fn best_choice(start: Cm, best: [Int], stem: Stem, grades: [Grade], kerf: Cm) -> Choice {
-  require start < stem.length and best.size > stem.length + kerf
-  claim result.is_reached(start, best, stem, grades, kerf) and result.total >= best[start + 1]
-  claim every grade in grades { none_beats(result.total, grade, start, best, stem, kerf) }
+// Tries every log that could begin at `start` and end by `to`, given the best totals above it.
+fn best_choice(start: Cm, to: Cm, best: [Int], stem: Stem, grades: [Grade], kerf: Cm) -> Choice {
+  require start < to <= stem.length and best.size > to + kerf
+  claim result.is_reached(start, to, best, stem, grades, kerf) and result.total >= best[start + 1]
+  claim every grade in grades { none_beats(result.total, grade, start, to, best, stem, kerf) }
 
   // However its lengths overlap, a grade costs at most one appraisal for each centimeter.
-  claim Grade.appraise.calls.size <= grades.size * (stem.length - start)
+  claim Grade.appraise.calls.size <= grades.size * (to - start)
 
   var choice = Choice { log: none, total: best[start + 1] }
   for index, grade in grades {
-    invariant Grade.appraise.calls.size <= index * (stem.length - start)
+    invariant Grade.appraise.calls.size <= index * (to - start)
 
     spec before = choice.total
     for column, length in grade.lengths_cm {
-      invariant choice.is_reached(start, best, stem, grades, kerf) and choice.total >= before
-      invariant every end in start + 1..=stem.length {
+      invariant choice.is_reached(start, to, best, stem, grades, kerf) and choice.total >= before
+      invariant every end in start + 1..=to {
         if grade.offer(stem, start, end) is some(cents)
             and (column == grade.lengths_cm.size or end - start < grade.lengths_cm[column]) {
           cents + best[end + kerf] <= choice.total
         }
       }
 
-      invariant Grade.appraise.calls.size <= (index + 1) * (stem.length - start)
+      invariant Grade.appraise.calls.size <= (index + 1) * (to - start)
       invariant if column < grade.lengths_cm.size {
-        Grade.appraise.calls.size < index * (stem.length - start) + grade.lengths_cm[column]
+        Grade.appraise.calls.size < index * (to - start) + grade.lengths_cm[column]
       }
 
       spec so_far = choice.total
-      for end in start + length..min(start + grade.longest_in(column), stem.length) + 1 {
-        invariant Grade.appraise.calls.size <= (index + 1) * (stem.length - start)
-        invariant Grade.appraise.calls.size < index * (stem.length - start) + end - start
-        invariant choice.is_reached(start, best, stem, grades, kerf) and choice.total >= so_far
+      for end in start + length..min(start + grade.longest_in(column), to) + 1 {
+        invariant Grade.appraise.calls.size <= (index + 1) * (to - start)
+        invariant Grade.appraise.calls.size < index * (to - start) + end - start
+        invariant choice.is_reached(start, to, best, stem, grades, kerf) and choice.total >= so_far
         invariant every tried in start + length..end {
           if grade.offer(stem, start, tried) is some(cents) {
             cents + best[tried + kerf] <= choice.total
@@ -186,7 +238,8 @@ fn best_choice(start: Cm, best: [Int], stem: Stem, grades: [Grade], kerf: Cm) ->
   choice
 }
 
-// A plan for the stem above `from` begins with waste or with a log, and the table has tried both.
+// A plan for the stretch above `from` begins with waste or with a log, and the table has tried
+// both.
 proof fn none_beats_table(
   table: Table,
   rival: [Log],
@@ -195,16 +248,18 @@ proof fn none_beats_table(
   grades: [Grade],
   kerf: Int,
 ) {
-  require table.is_unbeaten(0, stem, grades, kerf) and 0 <= from <= stem.length + kerf
-  claim if is_possible(rival, stem, grades, kerf) and (rival.is_empty() or from <= rival[0].start) {
+  require table.is_unbeaten(from, stem, grades, kerf) and 0 <= from <= table.to + kerf
+  claim if is_possible(rival, stem, grades, kerf) and lies_within(rival, from, table.to) {
     worth(rival) <= table.best[from]
   }
 
-  prove every a in 0..table.best.size {
+  prove every a in from..table.best.size {
     every b in a..table.best.size { table.best[a] >= table.best[b] }
   }
 
-  if is_possible(rival, stem, grades, kerf) and rival.size > 0 {
+  if is_possible(rival, stem, grades, kerf)
+      and lies_within(rival, from, table.to)
+      and rival.size > 0 {
     log = rival[0]
     none_beats_table(table, rival[1..], log.end + kerf, stem, grades, kerf)
 

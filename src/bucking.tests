@@ -27,6 +27,21 @@ test "a short rotten butt is cut off, and a long one goes to pulp" {
   expect cuts(long, [sawlog(), pulp()]) == [(0, 300, "pulp"), (301, 806, "sawlog")]
 }
 
+fn cuts_keeping(start: Cm, end: Cm, kerf: Cm) -> List<(Int, Int)> {
+  kept = Log { start, end, grade: 0, cents: 0 }
+  best_plan_keeping([kept], stem_of([(0, 200), (700, 200)]), [pulp()], kerf)
+    .map(log => (Int(log.start), Int(log.end)))
+}
+
+test cuts_keeping {
+  302, 398, 2 => [(0, 300), (302, 398), (400, 700)]
+  301, 399, 2 => [(301, 399)]
+  300, 400, 0 => [(0, 300), (300, 400), (400, 700)]
+  0, 199, 1   => [(0, 199), (200, 700)]
+  501, 700, 1 => [(0, 500), (501, 700)]
+  0, 700, 900 => [(0, 700)]
+}
+
 // A world that's small enough to try every plan. Its stems are thick and its prices high, so that
 // a centimeter of wood is worth many cents.
 type Small = Int where 0 <= it <= 3
