@@ -1,6 +1,7 @@
 // Sets the operator's cuts beside the best ones, and ranks the day's trees by what was lost.
 import cores
 import ./bucking { is_possible, is_sold, worth }
+import ./causes { Causes }
 import ./plan { Log, fits }
 import ./tree { Tree }
 
@@ -8,6 +9,7 @@ pub type Review {
   pub readonly tree: Tree,
   pub readonly suggested: List<Log>,
   pub readonly loss: Int,  // in cents
+  pub readonly causes: Causes,
 }
   claim fits(@suggested, @tree.stem.length, @tree.kerf)
   claim every log in @suggested { is_sold(log, @tree.stem, @tree.grades) }
@@ -16,6 +18,7 @@ pub type Review {
   }
   // Following the advice never costs the operator money.
   claim @loss == worth(@suggested) - worth(@tree.logs) and @loss >= 0
+  claim @causes.is_split_of(@loss)
   claim every rival: List<Log> {
     if is_possible(rival, @tree.stem, @tree.grades, @tree.kerf) {
       worth(rival) <= worth(@suggested)
@@ -29,11 +32,12 @@ pub fn Review.new(take tree: Tree) -> Review {
 
   best = bucking.best_plan(tree.stem, tree.grades, tree.kerf)
   loss = plan.value(best) - plan.value(tree.logs)
+  split = causes.split(tree, best)
 
   // If her own cuts are as good as any, a different plan would only look like a correction.
   is_as_good = loss == 0 and tree.logs.all(log => log.cents > 0)
   suggested = if is_as_good { copy tree.logs } else { best }
-  Review { tree, suggested, loss }
+  Review { tree, suggested, loss, causes: split }
 }
 
 pub spec fn is_largest_first(reviews: [Review]) -> Bool {

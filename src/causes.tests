@@ -1,0 +1,95 @@
+import ./helpers { pulp, sawlog, stem_of }
+import ./small_world { Small, SmallGrade, SmallStem, most_by_trying_all, small_stem }
+import ./tree { PieceLength }
+
+const as_sawlog = 0
+const as_pulp = 1
+
+fn causes_of(felled: Tree) -> (Int, Int, Int, Int) {
+  causes = split(felled, bucking.best_plan(felled.stem, felled.grades, felled.kerf))
+  (causes.grade, causes.waste, causes.rejects, causes.lengths)
+}
+
+// A 910 cm cylinder, whose best logs are sawlogs of 505 and 404 cm, for 1427 and 1015 cents.
+fn causes_on_cylinder(logs: [(PieceLength, Size)]) -> (Int, Int, Int, Int) {
+  var felled = Tree("1", "pine", stem_of([(0, 200), (910, 200)]), [sawlog(), pulp()], 1)
+  for (length, grade) in logs { felled.cut_log(length, grade) }
+  causes_of(felled)
+}
+
+test causes_on_cylinder {
+  [(505, as_sawlog), (404, as_sawlog)] => (0, 0, 0, 0)
+  [(505, as_sawlog), (404, as_pulp)]   => (1015 - 380, 0, 0, 0)
+  [(505, as_sawlog)]                   => (0, 1015, 0, 0)
+  []                                   => (0, 1427 + 1015, 0, 0)
+  [(505, as_sawlog), (399, as_sawlog)] => (0, 0, 1015 - 376, 0)
+  [(505, as_sawlog), (200, as_pulp)]   => (0, 0, 1015, 0)
+  [(404, as_pulp), (505, as_pulp)]     => (1015 - 380, 0, 0, 0)
+  [(505, as_sawlog), (400, as_sawlog)] => (0, 0, 0, 1015 - 1005)
+}
+
+// The most that can be cut from the wood that's a whole saw cut clear of these logs.
+fn most_around(
+  logs: [(Int, Int)],
+  diameters: [Int],
+  rot: [Bool],
+  grades: [SmallGrade],
+  kerf: Int,
+) -> Int {
+  List
+    .filled_by(rot.size, cm => Int(cm))
+    .split_where(cm => logs.any(((start, end)) => start - kerf <= cm < end + kerf))
+    .filter(free => not free.is_empty())
+    .sum(free => {
+      (from, to) = (free[0], free[0] + free.size)
+      most_by_trying_all(diameters[from..to + 1], rot[from..to], grades, kerf)
+    })
+}
+
+// Each piece's length less one, and the grade that it's cut for. A 3 stands for waste.
+type Pieces = List<(Small, Small)> where it.size <= 5
+
+test "the causes agree with taking the steps by trying every plan" (
+  slices: SmallStem,
+  grades: [SmallGrade; 3],
+  pieces: Pieces,
+  kerf: Small,
+) {
+  (stem, diameters) = small_stem(slices)
+  rot = slices.map(slice => slice.1)
+  var felled = Tree("1", "pine", stem, grades.map(grade => grade.as_grade()), kerf)
+  var all = List<(Int, Int)>(), valid = List<(Int, Int)>(), start = 0
+  var for_valid = 0, for_rejects = 0, as_dearest = 0
+  for (size, cut_for) in pieces {
+    end = start + size + 1
+    if end > rot.size { break }
+    if cut_for == 3 {
+      felled.cut_waste(size + 1)
+    } else {
+      felled.cut_log(size + 1, cut_for)
+      all.push((start, end))
+      offers = grades.map(grade => grade.pays(diameters[start..end + 1], rot[start..end]))
+      met = offers.filter_map(offer => offer)
+      if offers[cut_for] is some(cents) {
+        valid.push((start, end))
+        for_valid += cents
+        as_dearest += met.max() else panic("it meets its own grade")
+      } else {
+        for_rejects += met.min() else 0
+      }
+    }
+
+    start = end + kerf
+  }
+
+  steps = [
+    for_valid + for_rejects,
+    as_dearest + for_rejects,
+    as_dearest + for_rejects + most_around(all, diameters, rot, grades, kerf),
+    as_dearest + most_around(valid, diameters, rot, grades, kerf),
+    most_by_trying_all(diameters, rot, grades, kerf),
+  ]
+  expect steps.is_sorted()
+  expect causes_of(felled)
+    == (steps[1] - steps[0], steps[2] - steps[1], steps[3] - steps[2], steps[4] - steps[3])
+}
