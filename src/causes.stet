@@ -5,8 +5,20 @@ import ./plan { Log }
 import ./stem { Stem }
 import ./tree { Tree }
 
+// In the order of their steps.
+pub type Cause = grade | waste | rejects | lengths
+
 // The cents that each step adds.
 pub data Causes { grade: Int, waste: Int, rejects: Int, lengths: Int }
+
+pub fn Causes.cents(self, cause: Cause) -> Int {
+  match cause {
+    :grade => @grade
+    :waste => @waste
+    :rejects => @rejects
+    :lengths => @lengths
+  }
+}
 
 pub spec fn Causes.is_split_of(self, loss: Int) -> Bool {
   @grade >= 0

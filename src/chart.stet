@@ -5,6 +5,7 @@ import ./header
 import ./palette { Palette }
 import ./panel { Layout }
 import ./review { Review, is_largest_first }
+import ./summary
 import ./svg
 
 pub type Count = Int where it >= 1
@@ -26,6 +27,7 @@ pub fn draw(reviews: [Review], price_list: [Grade], worst: Count? = none) -> Tex
 
   // The totals are those of the whole day.
   claim before header.draw(totaled, _, _) { identical(totaled, reviews) }
+  claim before summary.draw_causes(totaled) { identical(totaled, reviews) }
 
   shown = reviews.first_items(worst else reviews.size)
   longest_cm = shown.map(review => Int(review.tree.stem.length)).max() else panic("a day has trees")
@@ -33,6 +35,10 @@ pub fn draw(reviews: [Review], price_list: [Grade], worst: Count? = none) -> Tex
 
   top = header.draw(reviews, shown.size, layout.palette)
   var body = top.shapes, y = top.height + gap
+  by_cause = summary.draw_causes(reviews)
+  body.add(svg.moved(0.0, y, by_cause.shapes))
+  y += by_cause.height + gap
+
   for index, review in shown {
     drawn = panel.draw(review, index + 1, doubts.about(review.tree, price_list), layout)
     body.add(svg.moved(0.0, y, drawn.shapes))

@@ -62,6 +62,20 @@ test "the largest losses are drawn first, and the totals cover the whole day" {
   expect texts(worst, "title right bad") == ["€26.79 lost"]
 }
 
+test "a panel gives its causes that aren't 0" {
+  expect texts(chart_of([pine("1", [500])]), "cause right") == ["waste €3.76", "lengths €2.45"]
+  expect texts(chart_of([pine("1", [400, 399])]), "cause right")
+    == ["rejects €6.41", "lengths €0.12"]
+}
+
+test "the loss by cause covers the whole day, whichever stems are drawn" {
+  worst: Count? = each(none, some(1))
+  image = chart_of([pine("a", [400, 399]), pine("b", []), pine("c", [500])], worst)
+  expect texts(image, "strong")[..4] == ["grade", "waste", "rejects", "lengths"]
+  expect texts(image, "bar-label")[..4]
+    == ["€0.00 (0.0%)", "€24.10 (72.8%)", "€6.41 (19.3%)", "€2.57 (7.7%)"]
+}
+
 test "the legend names each grade" {
   expect texts(chart_of([pine("1", [])]), "legend")[..3] == ["sawlog", "pulp", "waste"]
 }

@@ -2,10 +2,10 @@
 text { font: 12px "Helvetica Neue", Arial, sans-serif; fill: #2b2a26 }
 polyline { fill: none }
 .page { fill: #f4f1ea }
-.card { fill: #fff; stroke: #e0dbcf }
+.card, .summary { fill: #fff; stroke: #e0dbcf }
 .title { font-size: 24px; font-weight: bold }
 .totals { font-size: 14px }
-.heading { font-size: 16px; font-weight: bold }
+.heading, .summary-title { font-size: 16px; font-weight: bold }
 .tick { font-size: 10px; fill: #6f6a5e }
 .middle { text-anchor: middle }
 .right { text-anchor: end }
@@ -18,6 +18,7 @@ polyline { fill: none }
 .waste { fill: #dcd9d1 }
 .worthless { fill: #8a8780 }
 .reject { fill: none; stroke: #e02d1b; stroke-width: 2.5 }
+.loss { fill: #b92414 }
 .on-log { fill: #fff }
 .strong { font-weight: bold }
 .quiet { fill: #6f6a5e }

@@ -5,7 +5,7 @@ import ./panel { Panel, text_left, text_right }
 import ./plan
 import ./review { Review }
 import ./svg { Area, Point }
-import ./words { euros }
+import ./words { euros, share }
 
 const legend_top = 84
 const legend_line_height = 20
@@ -30,19 +30,6 @@ pub fn draw(reviews: [Review], shown: Int, palette: Palette) -> Panel {
     legend.shapes,
   ])
   Panel { shapes, height: legend.height }
-}
-
-// This rounds down, so that 100% means that nothing was lost.
-fn share(part: Int, whole: Int) -> Text {
-  if whole == 0 { return "" }
-  permille = i128(part) * 1000 / whole
-  " ({permille / 10}.{permille % 10}%)"
-}
-
-test share {
-  0, 0            => ""
-  99_999, 100_000 => " (99.9%)"
-  7, 7            => " (100.0%)"
 }
 
 data Entry { name: Text, swatch: Html }

@@ -1,5 +1,6 @@
 // Draws one tree: its diameter along its length, and under that a band for each plan.
 import markup
+import ./causes { Cause, Causes }
 import ./palette { Palette }
 import ./plan { Log }
 import ./review { Review }
@@ -35,19 +36,16 @@ fn Layout.area(self, start: Int, end: Int, top: F64, height: F64) -> Area {
 
 pub data Panel { shapes: Html, height: Int }
 
+pub fn card_area(height: Int) -> Area {
+  Area { left: card_left, top: 0.0, width: F64(page_width) - 2.0 * card_left, height: F64(height) }
+}
+
 pub fn draw(review: Review, place: Int, doubts: [Text], layout: Layout) -> Panel {
   tree = review.tree
   remarks = tree.rejects.map(reject => words.reject_remark(tree, reject)) + doubts
   height = height_without_remarks + remark_height * remarks.size
-  card = Area {
-    left: card_left,
-    top: 0.0,
-    width: F64(page_width) - 2.0 * card_left,
-    height: F64(height),
-  }
-
   var shapes = Html.join([
-    svg.rectangle("card", card),
+    svg.rectangle("card", card_area(height)),
     svg.text(
       "heading",
       text_left,
@@ -55,6 +53,7 @@ pub fn draw(review: Review, place: Int, doubts: [Text], layout: Layout) -> Panel
       "{place}. Stem {tree.name}, {tree.species}, {tree.stem.length} cm",
     ),
     draw_loss(review.loss),
+    draw_causes(review.causes),
     draw_profile(tree.stem, layout),
     draw_length_axis(layout),
     draw_defects(tree.stem, layout),
@@ -78,6 +77,17 @@ pub fn draw(review: Review, place: Int, doubts: [Text], layout: Layout) -> Panel
 fn draw_loss(cents: Int) -> Html {
   tone = if cents == 0 { "good" } else { "bad" }
   svg.text("heading right {tone}", text_right, 27.0, words.loss(cents))
+}
+
+// They go under the loss, beside the profile.
+fn draw_causes(causes: Causes) -> Html {
+  var shapes: Html = ""
+  for line, cause in Cause.all.filter(cause => causes.cents(cause) != 0) {
+    wording = "{cause.name} {euros(causes.cents(cause))}"
+    shapes.add(svg.text("cause right", text_right, F64(48 + remark_height * line), wording))
+  }
+
+  shapes
 }
 
 // The logs lie on a gray strip as long as the stem, which shows through where there's waste.

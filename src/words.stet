@@ -14,6 +14,19 @@ pub fn loss(cents: Int) -> Text {
   if cents == 0 { "Nothing lost" } else { "{euros(cents)} lost" }
 }
 
+// This rounds down, so that 100% means that nothing was lost.
+pub fn share(part: Int, whole: Int) -> Text {
+  if whole == 0 { return "" }
+  permille = i128(part) * 1000 / whole
+  " ({permille / 10}.{permille % 10}%)"
+}
+
+test share {
+  0, 0            => ""
+  99_999, 100_000 => " (99.9%)"
+  7, 7            => " (100.0%)"
+}
+
 // Says why a log misses the grade that it was cut for, and what it's paid.
 pub fn reject_remark(tree: Tree, reject: Reject) -> Text {
   log = tree.logs[reject.log]
