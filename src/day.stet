@@ -36,6 +36,11 @@ pub fn parse(stems: Str, defects: Str?, cuts: Str, grades: [Grade], kerf: Cm) ->
   trees.values()
 }
 
+// The separator with which `parse` reads this stems table.
+pub fn stems_separator(stems: Str) -> csv.Separator {
+  separator_of(with_blank_rows_emptied(stems), csv.column_names<StemRow>())
+}
+
 fn parse_stems(text: Str) -> Map<Text, Measured> {
   var stems = Map<Text, Measured>()
   for_each_row<StemRow>(:stems, text, row => {

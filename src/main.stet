@@ -1,5 +1,6 @@
-// stemcuts reads a day's files, and writes its chart.
+// stemcuts reads a day's files, and writes its chart or a table.
 import cli
+import csv
 import io
 import system
 import ./chart
@@ -9,7 +10,10 @@ import ./grade { Grade }
 import ./price_list
 import ./profile { Cm }
 import ./review
+import ./tables
 import ./tree { Tree }
+
+type Table = stems
 
 // Draws an SVG chart of each felled tree, with the logs that were cut and the most valuable ones.
 data Options {
@@ -19,10 +23,11 @@ data Options {
   prices: cli.File,     // JSON: the grades, with their limits and prices
   kerf: Cm = 1,         // the width of a saw cut
   worst: chart.Count?,  // draw only the N stems with the largest losses
-  out: cli.File?,       // save the chart here, and don't print it
+  table: Table?,        // write this table as CSV, in place of the chart
+  out: cli.File?,       // save the chart or the table here, and don't print it
 }
 
-Options is cli.Cli { kerf as "--kerf CM", out as "-o --out" }
+Options is cli.Cli { kerf as "--kerf CM", table as "--table", out as "-o --out" }
 
 type FailureCode = u8 where it > 0
 data Failure { exit_code: FailureCode, message: Text }
@@ -31,11 +36,12 @@ const mistake_in_file: FailureCode = 1
 const cannot_start: FailureCode = 2
 const output_lost: FailureCode = 3
 
-// A mistake in a file never turns into a chart, and the chart is the only file that's ever written.
+// A mistake in a file never turns into a chart or a table, and that's the only file that's ever
+// written.
 claim before io.save_or_print(_, _) {
   read_prices returned _
     and read_day returned _
-    and chart.draw returned _
+    and (chart.draw returned _ or tables.stems returned _)
     and price_list.parse never failed
     and day.parse never failed
     and io.read never failed
@@ -61,8 +67,9 @@ fn mistake(file: cli.File, message: Str) -> Failure {
   Failure { exit_code: mistake_in_file, message: "{file.text()}: {message}" }
 }
 
-fn cannot_write(error: io.Error) -> Failure {
-  Failure { exit_code: output_lost, message: "couldn't write the chart: {error}" }
+fn cannot_write(options: Options, error: io.Error) -> Failure {
+  output = if options.table is none { "chart" } else { "table" }
+  Failure { exit_code: output_lost, message: "couldn't write the {output}: {error}" }
 }
 
 // A spreadsheet on Windows may save ä and ö as Latin-1.
@@ -81,13 +88,17 @@ fn read_prices(file: cli.File) -> List<Grade> {
   }
 }
 
-fn read_day(options: Options, grades: [Grade]) -> List<Tree> {
+data Day { trees: List<Tree>, stems_separator: csv.Separator }
+
+fn read_day(options: Options, grades: [Grade]) -> Day {
   stems = read_text(options.stems)
   defects: Text? = if options.defects is some(file) { read_text(file) } else { none }
   cuts = read_text(options.cuts)
-  day.parse(stems, defects, cuts, grades, options.kerf) catch e {
+  trees = day.parse(stems, defects, cuts, grades, options.kerf) catch e {
     fail mistake(options.file_of(e.table), e.message)
   }
+
+  Day { trees, stems_separator: day.stems_separator(stems) }
 }
 
 fn Options.file_of(self, table: day.Table) -> cli.File {
@@ -98,12 +109,12 @@ fn Options.file_of(self, table: day.Table) -> cli.File {
   }
 }
 
-// The inputs have been read by now, so a path that can't be looked up is the chart's.
+// The inputs have been read by now, so a path that can't be looked up is the output's.
 fn refuse_to_overwrite_input(options: Options) {
   out = options.out else return
   for input in [some(options.stems), options.defects, options.cuts, options.prices] {
     file = input else continue
-    is_input = io.is_same_file(out.path(), file.path()) catch e { fail cannot_write(e) }
+    is_input = io.is_same_file(out.path(), file.path()) catch e { fail cannot_write(options, e) }
     if is_input {
       fail Failure { exit_code: cannot_start, message: "--out would overwrite {file.text()}" }
     }
@@ -113,7 +124,7 @@ fn refuse_to_overwrite_input(options: Options) {
 fn warn(doubt: Str) { Log.line("stemcuts: warning: {system.unquoted_line(doubt)}") }
 
 fn run(options: Options) {
-  // The chart goes where it was asked for, and only once no input was found to be that same file.
+  // The output goes where it was asked for, and only once no input was found to be that same file.
   claim before io.save_or_print(target, _) {
     identical(target, options.out?.path())
       and if target is some(out) {
@@ -127,11 +138,16 @@ fn run(options: Options) {
   // What's drawn is a ranking of all the trees that were read.
   claim before chart.draw(reviews, _, worst) {
     worst == options.worst
-      and any read_day(_, _) returned trees { review.is_ranking_of(reviews, trees) }
+      and any read_day(_, _) returned read { review.is_ranking_of(reviews, read.trees) }
+  }
+
+  claim before tables.stems(reviews, worst, _) {
+    worst == options.worst
+      and any read_day(_, _) returned read { review.is_ranking_of(reviews, read.trees) }
   }
 
   grades = read_prices(options.prices)
-  trees = read_day(options, grades)
+  Day { trees, stems_separator } = read_day(options, grades)
   refuse_to_overwrite_input(options)
   for tree in trees {
     for doubt in doubts.about(tree, grades) { warn("stem {tree.name}: {doubt}") }
@@ -139,8 +155,16 @@ fn run(options: Options) {
 
   if doubts.about_price_list(grades, trees) is some(doubt) { warn(doubt) }
 
-  image = chart.draw(review.review_day(trees), grades, options.worst)
-  io.save_or_print(options.out?.path(), add => add(image)) catch e { fail cannot_write(e) }
+  reviews = review.review_day(trees)
+  style = tables.style_for(stems_separator)
+  output = match options.table {
+    none => chart.draw(reviews, grades, options.worst)
+    some(:stems) => tables.stems(reviews, options.worst, style)
+  }
+
+  io.save_or_print(options.out?.path(), add => add(output)) catch e {
+    fail cannot_write(options, e)
+  }
 }
 
 fn main() -> u8 {
