@@ -11,9 +11,10 @@ import ./price_list
 import ./profile { Cm }
 import ./review
 import ./tables
+import ./tally
 import ./tree { Tree }
 
-type Table = stems
+type Table = stems | logs
 
 // Draws an SVG chart of each felled tree, with the logs that were cut and the most valuable ones.
 data Options {
@@ -41,7 +42,7 @@ const output_lost: FailureCode = 3
 claim before io.save_or_print(_, _) {
   read_prices returned _
     and read_day returned _
-    and (chart.draw returned _ or tables.stems returned _)
+    and (chart.draw returned _ or tables.stems returned _ or tables.logs returned _)
     and price_list.parse never failed
     and day.parse never failed
     and io.read never failed
@@ -146,6 +147,15 @@ fn run(options: Options) {
       and any read_day(_, _) returned read { review.is_ranking_of(reviews, read.trees) }
   }
 
+  // The logs table gives each plan the worth that it has on all those trees.
+  claim before tables.logs(tallies, _) {
+    any read_day(_, _) returned read {
+      any review.review_day(_) returned reviews {
+        review.is_ranking_of(reviews, read.trees) and tally.agree(tallies, reviews)
+      }
+    }
+  }
+
   grades = read_prices(options.prices)
   Day { trees, stems_separator } = read_day(options, grades)
   refuse_to_overwrite_input(options)
@@ -156,10 +166,12 @@ fn run(options: Options) {
   if doubts.about_price_list(grades, trees) is some(doubt) { warn(doubt) }
 
   reviews = review.review_day(trees)
+  tallies = tally.by_species(reviews, trees)
   style = tables.style_for(stems_separator)
   output = match options.table {
     none => chart.draw(reviews, grades, options.worst)
     some(:stems) => tables.stems(reviews, options.worst, style)
+    some(:logs) => tables.logs(tallies, style)
   }
 
   io.save_or_print(options.out?.path(), add => add(output)) catch e {

@@ -443,7 +443,7 @@ test "a table is saved as it's printed, and never over an input" with scenarios 
 }
 
 test "a table has the chart's warnings and exit codes" with scenarios {
-  command = "{inputs} --table stems"
+  command = "{inputs} --table {each("stems", "logs")}"
   with_tool(() => {
     printed = run_command(command)
     expect printed.exit_code == 0 and printed.stderr == only_birch
@@ -487,5 +487,64 @@ test "only semicolons in the stems file make a table Finnish" with scenarios {
       } else {
         stems_table(["Ä.1,pine,24.09,31.32,7.23,7.23,0.00,0.00,0.00"])
       }
+  })
+}
+
+fn logs_table(rows: [Text]) -> CommandResult {
+  headings = "species,grade,length_cm,cut_logs,cut_m3,cut_eur,best_logs,best_m3,best_eur"
+  CommandResult { stdout: "{headings}\n{rows.join("\n")}\n" }
+}
+
+test "the logs table counts each log under the grade and length that it's paid as" with scenarios {
+  with_tool(() => {
+    write_five_pines()
+    expect run_command("{inputs} --table logs") == logs_table([
+      "pine,butt log,490,0,0.000,0.00,1,0.301,31.32",
+      "pine,sawlog,430,1,0.152,11.60,1,0.116,8.87",
+      "pine,sawlog,490,3,0.589,47.16,3,0.457,36.62",
+      "pine,pulpwood,300,1,0.127,3.81,1,0.039,1.19",
+      "pine,waste,,0,0.056,0.00,0,0.010,0.00",
+    ])
+  })
+}
+
+test "the logs table covers the whole day, with the species in the stems' order" with scenarios {
+  with_tool(() => {
+    write_day(
+      [
+        "9,Aspen,0,200\n9,Aspen,500,150", "10,pine,0,230\n10,pine,434,190",
+        "1,pine,0,300\n1,pine,490,260",
+      ],
+      ["10,280,pulpwood", "1,490,sawlog"],
+    )
+    expected = logs_table([
+      "aspen,waste,,0,0.120,0.00,0,0.120,0.00",
+      "pine,butt log,490,0,0.000,0.00,1,0.301,31.32",
+      "pine,sawlog,430,0,0.000,0.00,1,0.150,11.40",
+      "pine,sawlog,490,1,0.301,24.09,0,0.000,0.00",
+      "pine,waste,,0,0.150,0.00,0,0.000,0.00",
+    ])
+    expect run_command("{inputs} --worst 1 --table logs") == CommandResult {
+      ..expected,
+      stderr: "stemcuts: warning: stem 9: The price list has no grades for aspen, so this stem is worth nothing.\n",
+    }
+  })
+}
+
+test "a Finnish logs table has a mark, semicolons and decimal commas" with scenarios {
+  with_tool(() => {
+    write_day([], ["1,490,tukki; a"])
+    write_file(
+      "stems",
+      "stem;species;position_cm;diameter_mm\n1;Mänty;0;200\n1;Mänty;490;150\n1;Mänty;791;110\n",
+    )
+    kuitu = listing("mänty", "kuitu, tuore", 60, 30).replace("490", "300")
+    write_file("prices", "[{listing("mänty", "tukki; a", 150, 80)}, {kuitu}]")
+    expect run_command("{inputs} --table logs") == CommandResult {
+      stdout: "\u{feff}species;grade;length_cm;cut_logs;cut_m3;cut_eur;best_logs;best_m3;best_eur\n"
+        + "mänty;\"tukki; a\";490;1;0,118;9,44;1;0,118;9,44\n"
+        + "mänty;kuitu, tuore;300;0;0,000;0,00;1;0,039;1,19\n"
+        + "mänty;waste;;0;0,039;0,00;0;0,000;0,00\n",
+    }
   })
 }

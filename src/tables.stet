@@ -3,7 +3,10 @@ import csv
 import ./chart { Count }
 import ./grade { Euros }
 import ./plan
+import ./price_list
 import ./review { Review, is_largest_first }
+import ./tally { Amount, Tally }
+import ./words
 
 pub table Style | separator: Str | decimal_mark: Str | byte_order_mark: Str {
   commas        | ","            | "."               | ""
@@ -45,6 +48,32 @@ fn stem_row(review: Review, style: Style) -> Text {
     style.euros(review.causes.rejects),
     style.euros(review.causes.lengths),
   ])
+}
+
+pub fn logs(tallies: [Tally], style: Style) -> Text {
+  var text =
+    style.headings("species,grade,length_cm,cut_logs,cut_m3,cut_eur,best_logs,best_m3,best_eur")
+  for tally in tallies {
+    for row in tally.rows {
+      names: List<Text> = [tally.species, tally.grades[row.grade].name, "{row.length_cm}"]
+      text.add(logs_row(names, row.cut, row.best, style))
+    }
+
+    cut = Amount { cm3: tally.waste_cm3(:cut) }
+    best = Amount { cm3: tally.waste_cm3(:best) }
+    text.add(logs_row([tally.species, price_list.waste, ""], cut, best, style))
+  }
+
+  text
+}
+
+fn logs_row(names: [Text], cut: Amount, best: Amount, style: Style) -> Text {
+  style.row(names + style.amount(cut) + style.amount(best))
+}
+
+fn Style.amount(self, amount: Amount) -> List<Text> {
+  m3 = words.cubic_meters(amount.cm3).replace(".", @decimal_mark)
+  ["{amount.logs}", m3, @euros(amount.cents)]
 }
 
 fn Style.headings(self, names: Str) -> Text {

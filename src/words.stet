@@ -1,4 +1,4 @@
-// How the chart words its amounts and remarks.
+// How the chart and the tables word their amounts and remarks.
 import ./grade { Euros }
 import ./tree { Reject, Tree }
 
@@ -8,6 +8,17 @@ test euros {
   0       => "€0.00"
   5       => "€0.05"
   123_456 => "€1,234.56"
+}
+
+type CubicMeters = Decimal(3)
+
+// The bare number, rounded down to a liter.
+pub fn cubic_meters(cm3: Int) -> Text { CubicMeters.units(cm3 / 1000).text() }
+
+test cubic_meters {
+  999           => "0.000"
+  1000          => "0.001"
+  1_234_567_999 => "1234.567"
 }
 
 pub fn loss(cents: Int) -> Text {
