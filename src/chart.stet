@@ -7,14 +7,20 @@ import ./panel { Layout }
 import ./review { Review, is_largest_first }
 import ./summary
 import ./svg
+import ./tally { Tally }
 
 pub type Count = Int where it >= 1
 
 const gap = 12
 
 // With `worst`, only so many of the reviews get a panel.
-pub fn draw(reviews: [Review], price_list: [Grade], worst: Count? = none) -> Text {
-  proved require is_largest_first(reviews)
+pub fn draw(
+  reviews: [Review],
+  tallies: [Tally],
+  price_list: [Grade],
+  worst: Count? = none,
+) -> Text {
+  proved require is_largest_first(reviews) and tally.agree(tallies, reviews)
 
   // The panels are drawn in the reviews' order and numbered from 1, and none is left out unasked.
   claim before panel.draw(drawn, place, _, _) {
@@ -28,6 +34,7 @@ pub fn draw(reviews: [Review], price_list: [Grade], worst: Count? = none) -> Tex
   // The totals are those of the whole day.
   claim before header.draw(totaled, _, _) { identical(totaled, reviews) }
   claim before summary.draw_causes(totaled) { identical(totaled, reviews) }
+  claim before summary.draw_volumes(totaled, _) { identical(totaled, tallies) }
 
   shown = reviews.first_items(worst else reviews.size)
   longest_cm = shown.map(review => Int(review.tree.stem.length)).max() else panic("a day has trees")
@@ -35,9 +42,10 @@ pub fn draw(reviews: [Review], price_list: [Grade], worst: Count? = none) -> Tex
 
   top = header.draw(reviews, shown.size, layout.palette)
   var body = top.shapes, y = top.height + gap
-  by_cause = summary.draw_causes(reviews)
-  body.add(svg.moved(0.0, y, by_cause.shapes))
-  y += by_cause.height + gap
+  for card in [summary.draw_causes(reviews)] + summary.draw_volumes(tallies, layout.palette) {
+    body.add(svg.moved(0.0, y, card.shapes))
+    y += card.height + gap
+  }
 
   for index, review in shown {
     drawn = panel.draw(review, index + 1, doubts.about(review.tree, price_list), layout)

@@ -1,3 +1,4 @@
+import ./grade { PriceRow }
 import ./helpers { pulp, sawlog, stem_of }
 import ./stem { Zone }
 import ./tree { PieceLength, Tree }
@@ -10,7 +11,8 @@ fn pine(name: Str, lengths: [PieceLength], zones: [Zone] = []) -> Tree {
 }
 
 fn chart_of(trees: [Tree], worst: Count? = none) -> Text {
-  draw(review.review_day(trees), [sawlog(), pulp()], worst)
+  reviews = review.review_day(trees)
+  draw(reviews, tally.by_species(reviews, trees), [sawlog(), pulp()], worst)
 }
 
 // The texts of one class, in the order in which they're drawn.
@@ -74,6 +76,53 @@ test "the loss by cause covers the whole day, whichever stems are drawn" {
   expect texts(image, "strong")[..4] == ["grade", "waste", "rejects", "lengths"]
   expect texts(image, "bar-label")[..4]
     == ["€0.00 (0.0%)", "€24.10 (72.8%)", "€6.41 (19.3%)", "€2.57 (7.7%)"]
+}
+
+test "each species has a pair of bars for each grade in either plan, and for its waste" {
+  worst: Count? = each(none, some(1))
+  aspen = Tree("2", "aspen", stem_of([(0, 200), (450, 200)]), [], 1)
+  image = chart_of([aspen, pine("1", [400, 399])], worst)
+  expect texts(image, "summary-title")[1..]
+    == ["0.141 m³ of aspen, by grade", "0.282 m³ of pine, by grade"]
+  expect texts(image, "pair right") == ["waste", "sawlog", "pulp", "waste"]
+
+  // The reject counts as pulp. The best plan is two sawlogs of 405 cm.
+  expect texts(image, "bar-label")[4..] == [
+    "0.141 m³ (100.0%)",
+    "0.141 m³ (100.0%)",
+    "0.125 m³ (44.4%)",
+    "0.254 m³ (89.9%)",
+    "0.125 m³ (44.3%)",
+    "0.000 m³ (0.0%)",
+    "0.031 m³ (11.2%)",
+    "0.028 m³ (10.0%)",
+  ]
+}
+
+test "a grade that's in neither plan has no bars" {
+  expect texts(chart_of([pine("1", [400, 400])]), "pair right") == ["sawlog", "waste"]
+}
+
+test "twenty grades each have their own pair of bars, in a card that's tall enough" {
+  grades = List.filled_by(20, n => Grade {
+    ..pulp(),
+    name: "grade {n}",
+    lengths_cm: [10],
+    overlength_cm: 0,
+    prices: [PriceRow { top_mm: 0, eur_per_m3: [30] }],
+  })
+
+  var felled = Tree("1", "pine", stem_of([(0, 200), (220, 200)]), grades, 1)
+  for n in 0..20 { felled.cut_log(10, n) }
+  reviews = review.review_day([felled])
+  image = draw(reviews, tally.by_species(reviews, [felled]), grades)
+  expect texts(image, "pair right") == grades.map(grade => grade.name) + ["waste"]
+  expect texts(image, "bar-label").count(label => label == "0.003 m³ (4.5%)") == 40
+  for n in 0..21 {
+    expect image.contains("translate(0 {42 + 38 * n})'>\n<text class='pair right'")
+  }
+
+  expect image.contains("<rect class='summary' x='16' y='0' width='1168' height='846'/>")
 }
 
 test "the legend names each grade" {

@@ -137,7 +137,7 @@ fn run(options: Options) {
   }
 
   // What's drawn is a ranking of all the trees that were read.
-  claim before chart.draw(reviews, _, worst) {
+  claim before chart.draw(reviews, _, _, worst) {
     worst == options.worst
       and any read_day(_, _) returned read { review.is_ranking_of(reviews, read.trees) }
   }
@@ -169,7 +169,7 @@ fn run(options: Options) {
   tallies = tally.by_species(reviews, trees)
   style = tables.style_for(stems_separator)
   output = match options.table {
-    none => chart.draw(reviews, grades, options.worst)
+    none => chart.draw(reviews, tallies, grades, options.worst)
     some(:stems) => tables.stems(reviews, options.worst, style)
     some(:logs) => tables.logs(tallies, style)
   }
