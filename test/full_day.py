@@ -1,8 +1,9 @@
 #!/usr/bin/env python3
-"""Runs the built program on a full day, and checks the finished SVG against the README's rules.
+"""Runs the built program on a full day, and checks its SVG and tables against the README's rules.
 
 The rules are worked out again here from the input files, with nothing of the program's.
 """
+import collections
 import json
 import os
 import random
@@ -13,6 +14,7 @@ import xml.etree.ElementTree as xml
 
 STEMS = int(sys.argv[1]) if len(sys.argv) > 1 else 1500
 KERF = 1
+CAUSES = ["grade", "waste", "rejects", "lengths"]
 PLOT_LEFT, PLOT_WIDTH = 84, 900
 PRICES = os.path.join(os.path.dirname(__file__), "..", "example", "prices.json")
 SVG = "{http://www.w3.org/2000/svg}"
@@ -71,13 +73,18 @@ class Stem:
         price = rows[-1]["eur_per_m3"][columns[-1]]
         return sum(self.slices[start:end]) // 1000 * price // 10_000 if price else None
 
+    def offers(self, start, end):
+        """What this log brings as each grade that it meets."""
+        return {name: cents for species, name in GRADES if species == self.species
+                if (cents := self.cents(start, end, name)) is not None}
+
     def paid(self, start, end, name):
-        """The same for one of the operator's logs, which is downgraded if it has to be."""
-        offers = {each: self.cents(start, end, each)
-                  for species, each in GRADES if species == self.species}
-        if offers[name] is not None:
-            return offers[name]
-        return min((cents for cents in offers.values() if cents is not None), default=0)
+        """What one of the operator's logs brings. It's downgraded if it has to be."""
+        offers = self.offers(start, end)
+        return offers.get(name, min(offers.values(), default=0))
+
+    def cm3(self, start, end):
+        return sum(self.slices[start:end]) // 1000
 
 
 def write(name, heading, rows):
@@ -154,8 +161,31 @@ def check_picture(panel, stem, actual, best):
     assert is_near(points(smoothed), [(x(cm), y(stem.diameters[cm])) for cm, _ in stem.readings])
 
 
+def check_causes(panel, stem, loss):
+    """Returns the four causes. The searches behind the others are modeled in src/causes.tests."""
+    shown = {text.split()[0]: cents_in(text) for text in texts(panel, "cause right")}
+    assert list(shown) == [cause for cause in CAUSES if shown.get(cause, 0) > 0]
+    assert sum(shown.values()) == loss
+    assert shown.get("grade", 0) == sum(
+        max(offers.values()) - offers[name] for start, end, name in stem.cuts
+        if name in (offers := stem.offers(start, end)))
+    return [shown.get(cause, 0) for cause in CAUSES]
+
+
+def add_up(stem, plan, logs):
+    """Counts the logs of plan 0 (cut) or 1 (best) in `amounts`."""
+    waste = amounts[stem.species, "waste", ""][plan]
+    waste[1] += stem.cm3(0, stem.length)
+    for start, end, name, cents in logs:
+        if stem.cents(start, end, name) is not None:
+            listed = max(cm for cm in GRADES[stem.species, name]["lengths_cm"] if cm <= end - start)
+            for column, more in enumerate([1, stem.cm3(start, end), cents]):
+                amounts[stem.species, name, listed][plan][column] += more
+            waste[1] -= stem.cm3(start, end)
+
+
 def check(panel, stem):
-    """Returns the stem's loss."""
+    """Returns both plans' values, the loss and its causes."""
     stem.measure()
     actual, best = drawn_logs(panel)
     check_picture(panel, stem, actual, best)
@@ -176,7 +206,42 @@ def check(panel, stem):
     assert values == [cents_in(text) for text in texts(panel, "heading right")]
     [loss] = texts(panel, "heading right bad") + texts(panel, "heading right good")
     assert cents_in(loss) == values[1] - values[0] >= 0
-    return cents_in(loss)
+    add_up(stem, 0, actual)
+    add_up(stem, 1, best)
+    return [*values, cents_in(loss), *check_causes(panel, stem, cents_in(loss))]
+
+
+def euros(cents):
+    return f"{cents // 100}.{cents % 100:02}"
+
+
+def m3(cm3):
+    return f"{cm3 // 10**6}.{cm3 // 1000 % 1000:03}"
+
+
+def percent(part, whole):
+    return f"({part * 100 // whole}.{part * 1000 // whole % 10}%)"
+
+
+def check_bars(cards, labels, sizes):
+    """The bars have these labels, begin in line, and are all on one scale."""
+    assert [label.replace(",", "") for card in cards for label in texts(card, "bar-label")] == labels
+    bars = [bar for card in cards for bar in shapes(card, "bar")]
+    assert len({bar.get("x") for bar in bars}) == 1
+    widths = [float(bar.get("width")) for bar in bars]
+    assert max(widths) > 100
+    assert all(abs(width - max(widths) * size / max(sizes)) < 0.11
+               for width, size in zip(widths, sizes, strict=True))
+
+
+def run(*options):
+    return subprocess.run([os.environ["PROGRAM"], "--stems", "stems.csv", "--defects", "defects.csv",
+                           "--cuts", "cuts.csv", "--prices", PRICES, *options],
+                          check=True, stdout=subprocess.PIPE, text=True).stdout
+
+
+def table(name):
+    return [line.split(",") for line in run("--table", name).splitlines()[1:]]
 
 
 rng = random.Random(1)
@@ -188,19 +253,55 @@ write("defects.csv", "stem,defect,from_cm,to_cm",
       ((name, *zone) for name, stem in stems.items() for zone in stem.zones))
 write("cuts.csv", "stem,length_cm,grade",
       ((name, end - start, grade) for name, stem in stems.items() for start, end, grade in stem.cuts))
-subprocess.run([os.environ["PROGRAM"], "--stems", "stems.csv", "--defects", "defects.csv",
-                "--cuts", "cuts.csv", "--prices", PRICES, "-o", "day.svg"], check=True)
+run("-o", "day.svg")
+
+# For each species, grade and length, each plan's logs, cubic centimeters and cents.
+amounts = collections.defaultdict(lambda: [[0, 0, 0], [0, 0, 0]])
+species_order = list(dict.fromkeys(stem.species for stem in stems.values()))
 
 chart = xml.parse("day.svg").getroot()
-losses, bottom = [], 0
+rows, summaries, bottom = [], [], 0
 for panel in chart.findall(SVG + "g"):
     for heading in texts(panel, "heading"):
-        losses.append(check(panel, stems.pop(re.search(r"Stem (\d+),", heading)[1])))
+        name = re.search(r"Stem (\d+),", heading)[1]
+        rows.append([name, stems[name].species, *check(panel, stems.pop(name))])
+    if shapes(panel, "summary"):
+        assert not rows, "the summary isn't above the panels"
+        summaries.append(panel)
+    for card in shapes(panel, "card") + shapes(panel, "summary"):
         top = int(re.search(r" (\d+)\)", panel.get("transform"))[1])
         assert top >= bottom, "a panel hides the one before it"
-        bottom = top + float(shapes(panel, "card")[0].get("height"))
+        bottom = top + float(card.get("height"))
 
 assert not stems, "a stem was left out"
 assert bottom <= int(chart.get("height")), "a panel is off the page"
+losses = [row[4] for row in rows]
 assert losses == sorted(losses, reverse=True)
 assert [cents_in(text) for text in texts(chart, "title right bad")] == [sum(losses)]
+
+assert table("stems") == [[*row[:2], *map(euros, row[2:])] for row in rows]
+keys = [key for species in species_order
+        for key in [(species, name, cm) for (each, name), grade in GRADES.items() if each == species
+                    for cm in grade["lengths_cm"]] + [(species, "waste", "")] if key in amounts]
+assert table("logs") == [
+    [*map(str, key), *(cell for logs, cm3, cents in amounts[key]
+                       for cell in [str(logs), m3(cm3), euros(cents)])] for key in keys]
+
+# The chart and both tables agree on what each plan is worth.
+cut, best, loss, *causes = map(sum, zip(*(row[2:] for row in rows)))
+assert [sum(amount[plan][2] for amount in amounts.values()) for plan in [0, 1]] == [cut, best]
+assert list(map(cents_in, texts(chart, "totals")[0].split(" of a possible "))) == [cut, best]
+
+check_bars(summaries[:1], [f"€{euros(cents)} {percent(cents, loss)}" for cents in causes], causes)
+labels, volumes = [], []
+for card, species in zip(summaries[1:], species_order, strict=True):
+    names = list(dict.fromkeys(name for each, name, _ in keys if each == species))
+    pairs = [sum(amounts[key][plan][1] for key in keys if key[:2] == (species, name))
+             for name in names for plan in [0, 1]]
+    whole = sum(pairs[::2])
+    assert texts(card, "summary-title") == [f"{m3(whole)} m³ of {species}, by grade"]
+    assert texts(card, "pair right") == names
+    assert texts(card, "small quiet") == ["Cut", "Best"] * len(names)
+    labels += [f"{m3(cm3)} m³ {percent(cm3, whole)}" for cm3 in pairs]
+    volumes += pairs
+check_bars(summaries[1:], labels, volumes)

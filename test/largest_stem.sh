@@ -13,3 +13,9 @@ echo '[{"species": "pine", "name": "any", "lengths_cm": [1], "overlength_cm": 15
 # holds 26,507.190255 m³.
 grep -qF 'of a possible €2,650,719,025.50 ' day.svg
 grep -qF 'logs 15000 + saw 0 + waste 0 cm' day.svg
+
+# The log that was cut is half of it, and the rest is lost as waste, but for a saw cut.
+"$PROGRAM" --stems stems.csv --cuts cuts.csv --prices prices.json --table stems -o stems.out
+grep -qxF '1,pine,1325359512.70,2650719025.50,1325359512.80,0.00,1325182798.10,0.00,176714.70' stems.out
+"$PROGRAM" --stems stems.csv --cuts cuts.csv --prices prices.json --table logs -o logs.out
+grep -qxF 'pine,any,1,1,13253.595,1325359512.70,1,26507.190,2650719025.50' logs.out
