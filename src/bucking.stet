@@ -4,6 +4,8 @@ import ./plan { Log, fits }
 import ./profile { Cm }
 import ./stem { Stem }
 
+part proofs/bucking
+
 // The log meets its grade's limits, and is paid what the price list says.
 pub spec fn is_sold(log: Log, stem: Stem, grades: [Grade]) -> Bool {
   log.grade < grades.size and grades[log.grade].offer(stem, log.start, log.end) == log.cents
@@ -45,13 +47,24 @@ pub fn best_plan_keeping(kept: [Log], stem: Stem, grades: [Grade], kerf: Cm) -> 
   }
 
   var logs = List<Log>(), from = 0
-  for log in kept {
-    logs.append(best_within(from, log.start - kerf, stem, grades, kerf))
+  for at, log in kept {
+    // The plan is finished up to the last kept log so far, and no other is worth more up to there.
+    invariant from == above(kept[..at], kerf) and from == above(logs, kerf)
+    invariant is_possible(logs, stem, grades, kerf)
+    invariant keeps(logs, kept[..at])
+    invariant is_most(worth(logs), kept[..at], 0, from - kerf, stem, grades, kerf)
+
+    in_gap = best_within(from, log.start - kerf, stem, grades, kerf)
+    proof adds_gap(worth(logs), worth(in_gap), kept[..at], log.start - kerf, stem, grades, kerf)
+    proof adds_log(worth(logs) + worth(in_gap), kept, at, stem, grades, kerf)
+    logs.append(in_gap)
     logs.push(log)
     from = log.end + kerf
   }
 
-  logs + best_within(from, stem.length, stem, grades, kerf)
+  in_top = best_within(from, stem.length, stem, grades, kerf)
+  proof adds_gap(worth(logs), worth(in_top), kept, stem.length, stem, grades, kerf)
+  logs + in_top
 }
 
 spec fn lies_within(logs: [Log], from: Int, to: Int) -> Bool {

@@ -1,5 +1,5 @@
 // Splits a stem's loss into its causes, by improving the operator's cuts a step at a time.
-import ./bucking { best_plan_keeping, is_possible, is_sold, worth }
+import ./bucking { best_plan_keeping, is_possible, is_sold, keeps, worth }
 import ./grade { Grade }
 import ./plan { Log }
 import ./stem { Stem }
@@ -38,6 +38,16 @@ pub fn split(tree: Tree, best: [Log]) -> Causes {
 
   var regraded = List<Log>(), valid = List<Log>()
   for at, log in tree.logs {
+    invariant regraded.size == at and worth(regraded) >= worth(tree.logs[..at])
+    invariant every i in 0..at {
+      regraded[i].start == tree.logs[i].start and regraded[i].end == tree.logs[i].end
+    }
+
+    invariant is_possible(regraded, tree.stem, tree.grades, tree.kerf)
+    invariant is_possible(valid, tree.stem, tree.grades, tree.kerf)
+    invariant keeps(regraded, valid)
+    invariant valid.is_empty() or (at > 0 and valid[valid.size - 1].end <= tree.logs[at - 1].end)
+
     if tree.rejects.any(reject => reject.log == at) {
       regraded.push(log)
     } else {

@@ -1,0 +1,94 @@
+// Why searching each gap by itself finds the best plan that keeps some logs.
+part of bucking
+
+// No plan for the stretch from..to that has the `kept` logs brings more than `total`.
+spec fn is_most(
+  total: Int,
+  kept: [Log],
+  from: Int,
+  to: Int,
+  stem: Stem,
+  grades: [Grade],
+  kerf: Int,
+) -> Bool {
+  every rival: List<Log> {
+    if is_possible(rival, stem, grades, kerf)
+        and keeps(rival, kept)
+        and lies_within(rival, from, to) {
+      worth(rival) <= total
+    }
+  }
+}
+
+// Where the gap above these logs begins.
+spec fn above(kept: [Log], kerf: Int) -> Int {
+  if kept.is_empty() { 0 } else { kept[kept.size - 1].end + kerf }
+}
+
+// A rival has the last kept log too, so it splits there into two plans that can each be matched.
+proof fn adds_gap(
+  below: Int,
+  in_gap: Int,
+  kept: [Log],
+  to: Int,
+  stem: Stem,
+  grades: [Grade],
+  kerf: Int,
+) {
+  require kerf >= 0 and fits(kept, stem.length, kerf)
+  require is_most(below, kept, 0, above(kept, kerf) - kerf, stem, grades, kerf)
+  require is_most(in_gap, [], above(kept, kerf), to, stem, grades, kerf)
+  claim is_most(below + in_gap, kept, 0, to, stem, grades, kerf)
+
+  prove every rival: List<Log> {
+    if is_possible(rival, stem, grades, kerf) and keeps(rival, kept) and lies_within(rival, 0, to) {
+      worth(rival) <= below + in_gap
+    }
+  } by {
+    spec from = above(kept, kerf)
+    spec split = if kept.is_empty() { 0 } else { (rival.find(kept[kept.size - 1]) else 0) + 1 }
+    spec lower = rival[..split]
+    spec upper = rival[split..]
+    in_order(rival, stem.length, kerf)
+    in_order(kept, stem.length, kerf)
+    prove lies_within(lower, 0, from - kerf) and lies_within(upper, from, to)
+    prove is_possible(lower, stem, grades, kerf) and is_possible(upper, stem, grades, kerf)
+    prove keeps(lower, kept)
+    prove worth(lower) <= below
+    prove worth(upper) <= in_gap
+    prove worth(rival) == worth(lower) + worth(upper)
+  }
+}
+
+// A rival that ends with the next kept log has only a plan for the stretch below it besides.
+proof fn adds_log(below: Int, kept: [Log], at: Int, stem: Stem, grades: [Grade], kerf: Int) {
+  require kerf >= 0 and fits(kept, stem.length, kerf) and 0 <= at < kept.size
+  require is_most(below, kept[..at], 0, kept[at].start - kerf, stem, grades, kerf)
+  claim is_most(below + kept[at].cents, kept[..at + 1], 0, kept[at].end, stem, grades, kerf)
+
+  prove every rival: List<Log> {
+    if is_possible(rival, stem, grades, kerf)
+        and keeps(rival, kept[..at + 1])
+        and lies_within(rival, 0, kept[at].end) {
+      worth(rival) <= below + kept[at].cents
+    }
+  } by {
+    in_order(rival, stem.length, kerf)
+    in_order(kept, stem.length, kerf)
+    prove rival.has(kept[at])
+    prove rival[rival.size - 1] == kept[at]
+    spec lower = rival[..rival.size - 1]
+    prove lies_within(lower, 0, kept[at].start - kerf) and is_possible(lower, stem, grades, kerf)
+    prove keeps(lower, kept[..at])
+    prove worth(lower) <= below
+  }
+}
+
+proof fn in_order(logs: [Log], length: Int, kerf: Int) {
+  require kerf >= 0 and fits(logs, length, kerf)
+  claim every high in 0..logs.size {
+    every low in 0..high { logs[low].end + kerf <= logs[high].start }
+  }
+
+  if logs.size > 0 { in_order(logs[..logs.size - 1], length, kerf) }
+}
