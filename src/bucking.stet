@@ -48,10 +48,11 @@ pub fn best_plan_keeping(kept: [Log], stem: Stem, grades: [Grade], kerf: Cm) -> 
 
   var logs = List<Log>(), from = 0
   for at, log in kept {
-    // The plan is finished up to the last kept log so far, and no other is worth more up to there.
     invariant from == above(kept[..at], kerf) and from == above(logs, kerf)
     invariant is_possible(logs, stem, grades, kerf)
     invariant keeps(logs, kept[..at])
+
+    // The plan is finished up to the last kept log so far, and no other is worth more up to there.
     invariant is_most(worth(logs), kept[..at], 0, from - kerf, stem, grades, kerf)
 
     in_gap = best_within(from, log.start - kerf, stem, grades, kerf)

@@ -45,18 +45,11 @@ proof fn adds_gap(
       worth(rival) <= below + in_gap
     }
   } by {
-    spec from = above(kept, kerf)
     spec split = if kept.is_empty() { 0 } else { (rival.find(kept[kept.size - 1]) else 0) + 1 }
     spec lower = rival[..split]
-    spec upper = rival[split..]
     in_order(rival, stem.length, kerf)
     in_order(kept, stem.length, kerf)
-    prove lies_within(lower, 0, from - kerf) and lies_within(upper, from, to)
-    prove is_possible(lower, stem, grades, kerf) and is_possible(upper, stem, grades, kerf)
     prove keeps(lower, kept)
-    prove worth(lower) <= below
-    prove worth(upper) <= in_gap
-    prove worth(rival) == worth(lower) + worth(upper)
   }
 }
 
@@ -75,12 +68,8 @@ proof fn adds_log(below: Int, kept: [Log], at: Int, stem: Stem, grades: [Grade],
   } by {
     in_order(rival, stem.length, kerf)
     in_order(kept, stem.length, kerf)
-    prove rival.has(kept[at])
-    prove rival[rival.size - 1] == kept[at]
     spec lower = rival[..rival.size - 1]
     prove lies_within(lower, 0, kept[at].start - kerf) and is_possible(lower, stem, grades, kerf)
-    prove keeps(lower, kept[..at])
-    prove worth(lower) <= below
   }
 }
 
