@@ -11,7 +11,7 @@
 4. A branch bump never makes a log look thicker: the smoothed stem never widens toward its top,
    and is never thicker than what was measured.
 5. The stems on which I lost most come first, and none is left out unless I ask.
-6. A mistake in my files is reported, and never turns into a chart or costs me a file.
+6. A mistake in my files is reported, and never turns into a chart or a table, or costs me a file.
 7. A stem with a reading more than 50 mm over its smoothed diameter always has a warning about its
    readings.
 8. A species that's in only one of my price list and my stems is always named in a warning.
@@ -20,7 +20,6 @@
 11. Over the whole day, the chart and both tables agree on what each plan is worth.
 
 ## Other rules
-- A grade that's turned off may have any maximum diameter.
 - Stems, species, grades, defects and column headings match in any case, and species, grades and
   defects are shown in lower case. Other columns are ignored, but two with the same heading are a
   mistake, even if neither is used.
