@@ -1,13 +1,18 @@
 # Notes
 
 ## Open questions
-- **Do the bars of different species share their scale?** The ticket asks for "one scale". For now a
-  cubic meter is as long in every species, so a species with little wood has short bars.
+- **What's suggested when my own logs beat every plan that has the margin?** A sawlog that I cut at
+  494 cm is paid more than the 492 that a margin of 2 allows, so cutting anew can lose money, against
+  rules 3 and 10. For now those rules win, on just those stems: a step of the causes that would lose
+  money is skipped, and its cause is 0. If that's the last step, the suggestion is the plan from the
+  steps before it. It then has logs of mine, as I cut them, which may be at the very end of a window.
+  Other mixes of my logs and new ones aren't searched.
 
 ## Rules that must always hold
 1. Logs, saw cuts and waste add up to the stem's length in whole centimeters.
 2. Every suggested log meets its grade's length, diameter and defect limits.
-3. The suggested plan is never worth less than my own valid cuts, or than any other valid plan.
+3. The suggested plan is never worth less than my own valid cuts, or than any other valid plan whose
+   lengths have the margin.
 4. A branch bump never makes a log look thicker: the smoothed stem never widens toward its top,
    and is never thicker than what was measured.
 5. The stems on which I lost most come first, and none is left out unless I ask.
@@ -18,6 +23,10 @@
 9. A warning never changes a plan, a value, the order of the stems or the exit code.
 10. No cause is ever negative, and a stem's four causes add up to its loss, to the cent.
 11. Over the whole day, the chart and both tables agree on what each plan is worth.
+12. No length that the program chooses is nearer to an end of its window than its grade's margin,
+    which is `--margin` or half its overlength, rounded down, whichever is less.
+13. The margin never changes what my own logs are paid, or which of them are rejects.
+14. With a margin of 0, every answer is as it would be if there were no `--margin`.
 
 ## Other rules
 - Stems, species, grades, defects and column headings match in any case, and species, grades and
@@ -32,8 +41,11 @@
 - A length may be up to 150 m, a diameter up to 15 m, and a price up to €100,000 per m³.
 - Volume is added up a centimeter at a time, as cut cones with π as 355/113. Each is rounded down to
   a cubic millimeter, and the log to a cubic centimeter.
-- A log is paid for its whole solid volume, overlength included, so the best plan often uses the
-  overlength.
+- A log is paid for its whole solid volume, overlength included, so the best plan often uses all the
+  overlength that the margin allows.
+- Where windows overlap, a length needs the margin in just one of them. It's still priced under the
+  last listed length that it reaches, so a centimeter less or more may have another price, or none.
+- The margin is only for lengths. A suggested log may still be right at a diameter or defect limit.
 - An actual log that misses its grade is paid as the cheapest grade that it does meet, and is worth
   nothing if it meets none.
 - A reading that's too thin is believed, and lowers the stem above it.
@@ -49,10 +61,12 @@
 - A reject that's too thin is told the thinnest top that has a price at its length.
 - Only cuts at a log's ends count as saw cuts, so one between two offcuts counts as waste. Where
   less than a kerf is left, as at the very top, the saw takes just that.
-- If the actual plan is as good as any, and all its logs are worth something, it's the suggestion.
+- If the actual plan is as good as any, and all its logs are worth something, it's the suggestion,
+  with or without the margin. A suggestion that keeps logs of mine leaves out any worthless ones.
 - Equal losses keep the order of the stems file.
 - All panels have the same length scale, and each has its own diameter scale.
 - The day's loss by cause shows all four causes, even those that are 0.
+- All species' bars share one scale, so a species with little wood has short bars.
 - A bar's share is rounded down to a tenth of a percent, and is left out if its species has no volume.
 - A log that meets a grade counts under it in the bars and the table, even if it's paid under a cent.
 - A stems file that's separated by tabs or bars gets a table with commas. The other files'
