@@ -17,18 +17,36 @@ pub spec fn is_possible(logs: [Log], stem: Stem, grades: [Grade], kerf: Int) -> 
     and every log in logs { log.cents == 0 or is_sold(log, stem, grades) }
 }
 
+// The program may choose this log's length.
+pub spec fn has_margin(log: Log, grades: [Grade], margin: Int) -> Bool {
+  log.grade < grades.size and grades[log.grade].has_margin(log.end - log.start, margin)
+}
+
+// Each log that's worth something has the margin, unless it's one of the `kept` ones.
+pub spec fn is_allowed(logs: [Log], kept: [Log], grades: [Grade], margin: Int) -> Bool {
+  every log in logs {
+    log.cents == 0 or kept.has(log) or has_margin(log, grades, margin)
+  }
+}
+
 pub spec fn worth(logs: [Log]) -> Int { logs.sum(log => log.cents) }
 
-// Returns the most valuable plan, with a log's ends at any whole centimeter.
-pub fn best_plan(stem: Stem, grades: [Grade], kerf: Cm) -> List<Log> {
+// Returns the most valuable plan whose logs have the margin, with their ends at any whole
+// centimeter.
+pub fn best_plan(stem: Stem, grades: [Grade], kerf: Cm, margin: Cm) -> List<Log> {
   claim fits(result, stem.length, kerf)
-  claim every log in result { is_sold(log, stem, grades) }
-  claim every log in result { grades[log.grade].accepts(stem, log.start, log.end) }
-  claim every rival: List<Log> {
-    if is_possible(rival, stem, grades, kerf) { worth(rival) <= worth(result) }
+  claim every log in result {
+    is_sold(log, stem, grades) and has_margin(log, grades, margin)
   }
 
-  best_within(0, stem.length, stem, grades, kerf)
+  claim every log in result { grades[log.grade].accepts(stem, log.start, log.end) }
+  claim every rival: List<Log> {
+    if is_possible(rival, stem, grades, kerf) and is_allowed(rival, [], grades, margin) {
+      worth(rival) <= worth(result)
+    }
+  }
+
+  best_within(0, stem.length, stem, grades, kerf, margin)
 }
 
 pub spec fn keeps(logs: [Log], kept: [Log]) -> Bool {
@@ -36,12 +54,21 @@ pub spec fn keeps(logs: [Log], kept: [Log]) -> Bool {
 }
 
 // Returns the most valuable plan that has the `kept` logs. The others are cut from the wood around
-// those, a whole saw cut clear of them.
-pub fn best_plan_keeping(kept: [Log], stem: Stem, grades: [Grade], kerf: Cm) -> List<Log> {
+// those, a whole saw cut clear of them, and have the margin.
+pub fn best_plan_keeping(
+  kept: [Log],
+  stem: Stem,
+  grades: [Grade],
+  kerf: Cm,
+  margin: Cm,
+) -> List<Log> {
   proved require is_possible(kept, stem, grades, kerf)
   claim is_possible(result, stem, grades, kerf) and keeps(result, kept)
+  claim every log in result { kept.has(log) or has_margin(log, grades, margin) }
   claim every rival: List<Log> {
-    if is_possible(rival, stem, grades, kerf) and keeps(rival, kept) {
+    if is_possible(rival, stem, grades, kerf)
+        and keeps(rival, kept)
+        and is_allowed(rival, kept, grades, margin) {
       worth(rival) <= worth(result)
     }
   }
@@ -51,20 +78,30 @@ pub fn best_plan_keeping(kept: [Log], stem: Stem, grades: [Grade], kerf: Cm) -> 
     invariant from == above(kept[..at], kerf) and from == above(logs, kerf)
     invariant is_possible(logs, stem, grades, kerf)
     invariant keeps(logs, kept[..at])
+    invariant every each in logs { kept.has(each) or has_margin(each, grades, margin) }
 
     // The plan is finished up to the last kept log so far, and no other is worth more up to there.
-    invariant is_most(worth(logs), kept[..at], 0, from - kerf, stem, grades, kerf)
+    invariant is_most(worth(logs), kept[..at], 0, from - kerf, stem, grades, kerf, margin)
 
-    in_gap = best_within(from, log.start - kerf, stem, grades, kerf)
-    proof adds_gap(worth(logs), worth(in_gap), kept[..at], log.start - kerf, stem, grades, kerf)
-    proof adds_log(worth(logs) + worth(in_gap), kept, at, stem, grades, kerf)
+    in_gap = best_within(from, log.start - kerf, stem, grades, kerf, margin)
+    proof adds_gap(
+      worth(logs),
+      worth(in_gap),
+      kept[..at],
+      log.start - kerf,
+      stem,
+      grades,
+      kerf,
+      margin,
+    )
+    proof adds_log(worth(logs) + worth(in_gap), kept, at, stem, grades, kerf, margin)
     logs.append(in_gap)
     logs.push(log)
     from = log.end + kerf
   }
 
-  in_top = best_within(from, stem.length, stem, grades, kerf)
-  proof adds_gap(worth(logs), worth(in_top), kept, stem.length, stem, grades, kerf)
+  in_top = best_within(from, stem.length, stem, grades, kerf, margin)
+  proof adds_gap(worth(logs), worth(in_top), kept, stem.length, stem, grades, kerf, margin)
   logs + in_top
 }
 
@@ -73,19 +110,24 @@ spec fn lies_within(logs: [Log], from: Int, to: Int) -> Bool {
 }
 
 // Returns the most valuable logs that the stretch from..to can give, which may be empty.
-fn best_within(from: Int, to: Int, stem: Stem, grades: [Grade], kerf: Cm) -> List<Log> {
+fn best_within(from: Int, to: Int, stem: Stem, grades: [Grade], kerf: Cm, margin: Cm) -> List<Log> {
   require 0 <= from and to <= stem.length
   claim fits(result, stem.length, kerf) and lies_within(result, from, to)
-  claim every log in result { is_sold(log, stem, grades) }
+  claim every log in result {
+    is_sold(log, stem, grades) and has_margin(log, grades, margin)
+  }
+
   claim every rival: List<Log> {
-    if is_possible(rival, stem, grades, kerf) and lies_within(rival, from, to) {
+    if is_possible(rival, stem, grades, kerf)
+        and is_allowed(rival, [], grades, margin)
+        and lies_within(rival, from, to) {
       worth(rival) <= worth(result)
     }
   }
 
   if from >= to { return [] }
 
-  table = fill_table(from, to, stem, grades, kerf)
+  table = fill_table(from, to, stem, grades, kerf, margin)
   var logs = List<Log>(), at = from
   while at < to {
     invariant from <= at <= to + kerf and worth(logs) + table.best[at] == table.best[from]
@@ -100,11 +142,13 @@ fn best_within(from: Int, to: Int, stem: Stem, grades: [Grade], kerf: Cm) -> Lis
   }
 
   prove every rival: List<Log> {
-    if is_possible(rival, stem, grades, kerf) and lies_within(rival, from, to) {
+    if is_possible(rival, stem, grades, kerf)
+        and is_allowed(rival, [], grades, margin)
+        and lies_within(rival, from, to) {
       worth(rival) <= table.best[from]
     }
   } by {
-    none_beats_table(table, rival, from, stem, grades, kerf)
+    none_beats_table(table, rival, from, stem, grades, kerf, margin)
   }
 
   logs
@@ -115,12 +159,20 @@ fn best_within(from: Int, to: Int, stem: Stem, grades: [Grade], kerf: Cm) -> Lis
 data Table { to: Cm, best: List<Int>, first_log: List<Log?> }
 
 // Following the table from `at` brings exactly `best[at]`.
-spec fn Table.is_reached_at(self, at: Int, stem: Stem, grades: [Grade], kerf: Int) -> Bool {
+spec fn Table.is_reached_at(
+  self,
+  at: Int,
+  stem: Stem,
+  grades: [Grade],
+  kerf: Int,
+  margin: Int,
+) -> Bool {
   if not (0 <= at < @to and kerf >= 0 and @has_size(kerf)) { return false }
   log = @first_log[at] else return @best[at] == @best[at + 1]
   log.start == at
     and log.end <= @to
     and is_sold(log, stem, grades)
+    and has_margin(log, grades, margin)
     and @best[at] == log.cents + @best[log.end + kerf]
 }
 
@@ -128,7 +180,8 @@ spec fn Table.has_size(self, kerf: Int) -> Bool {
   @best.size == @to + kerf + 1 and @first_log.size == @to
 }
 
-// No log of this grade from `start`, followed by the best above it, brings more than `total`.
+// No log of this grade from `start` that has the margin, followed by the best above it, brings more
+// than `total`.
 spec fn none_beats(
   total: Int,
   grade: Grade,
@@ -137,27 +190,39 @@ spec fn none_beats(
   best: [Int],
   stem: Stem,
   kerf: Int,
+  margin: Int,
 ) -> Bool {
   start >= 0 and kerf >= 0 and best.size > to + kerf and every end in start + 1..=to {
-    if grade.offer(stem, start, end) is some(cents) { cents + best[end + kerf] <= total }
+    if grade.offer(stem, start, end) is some(cents) and grade.has_margin(end - start, margin) {
+      cents + best[end + kerf] <= total
+    }
   }
 }
 
-spec fn Table.is_unbeaten(self, from: Int, stem: Stem, grades: [Grade], kerf: Int) -> Bool {
+spec fn Table.is_unbeaten(
+  self,
+  from: Int,
+  stem: Stem,
+  grades: [Grade],
+  kerf: Int,
+  margin: Int,
+) -> Bool {
   from >= 0
     and kerf >= 0
     and @has_size(kerf)
     and (every at in @to..@best.size { @best[at] == 0 })
     and (every at in from..@to { @best[at] >= @best[at + 1] })
     and every at in from..@to {
-      every grade in grades { none_beats(@best[at], grade, at, @to, @best, stem, kerf) }
+      every grade in grades {
+        none_beats(@best[at], grade, at, @to, @best, stem, kerf, margin)
+      }
     }
 }
 
-fn fill_table(from: Cm, to: Cm, stem: Stem, grades: [Grade], kerf: Cm) -> Table {
+fn fill_table(from: Cm, to: Cm, stem: Stem, grades: [Grade], kerf: Cm, margin: Cm) -> Table {
   require from <= to <= stem.length
-  claim result.to == to and result.is_unbeaten(from, stem, grades, kerf)
-  claim every at in from..to { result.is_reached_at(at, stem, grades, kerf) }
+  claim result.to == to and result.is_unbeaten(from, stem, grades, kerf, margin)
+  claim every at in from..to { result.is_reached_at(at, stem, grades, kerf, margin) }
 
   var table = Table {
     to,
@@ -167,10 +232,10 @@ fn fill_table(from: Cm, to: Cm, stem: Stem, grades: [Grade], kerf: Cm) -> Table 
 
   for start in reverse from..to {
     // The table is finished above this point: no plan beats its totals, and some plan reaches each.
-    invariant table.is_unbeaten(start, stem, grades, kerf)
-    invariant every at in start..to { table.is_reached_at(at, stem, grades, kerf) }
+    invariant table.is_unbeaten(start, stem, grades, kerf, margin)
+    invariant every at in start..to { table.is_reached_at(at, stem, grades, kerf, margin) }
 
-    choice = best_choice(start, to, table.best, stem, grades, kerf)
+    choice = best_choice(start, to, table.best, stem, grades, kerf, margin)
     table.best[start] = choice.total
     table.first_log[start] = choice.log
   }
@@ -189,6 +254,7 @@ spec fn Choice.is_reached(
   stem: Stem,
   grades: [Grade],
   kerf: Int,
+  margin: Int,
 ) -> Bool {
   if not (0 <= start < to and kerf >= 0 and best.size > to + kerf) { return false }
 
@@ -196,14 +262,26 @@ spec fn Choice.is_reached(
   log.start == start
     and log.end <= to
     and is_sold(log, stem, grades)
+    and has_margin(log, grades, margin)
     and @total == log.cents + best[log.end + kerf]
 }
 
 // Tries every log that could begin at `start` and end by `to`, given the best totals above it.
-fn best_choice(start: Cm, to: Cm, best: [Int], stem: Stem, grades: [Grade], kerf: Cm) -> Choice {
+fn best_choice(
+  start: Cm,
+  to: Cm,
+  best: [Int],
+  stem: Stem,
+  grades: [Grade],
+  kerf: Cm,
+  margin: Cm,
+) -> Choice {
   require start < to <= stem.length and best.size > to + kerf
-  claim result.is_reached(start, to, best, stem, grades, kerf) and result.total >= best[start + 1]
-  claim every grade in grades { none_beats(result.total, grade, start, to, best, stem, kerf) }
+  claim result.is_reached(start, to, best, stem, grades, kerf, margin)
+    and result.total >= best[start + 1]
+  claim every grade in grades {
+    none_beats(result.total, grade, start, to, best, stem, kerf, margin)
+  }
 
   // However its lengths overlap, a grade costs at most one appraisal for each centimeter.
   claim Grade.appraise.calls.size <= grades.size * (to - start)
@@ -213,26 +291,31 @@ fn best_choice(start: Cm, to: Cm, best: [Int], stem: Stem, grades: [Grade], kerf
     invariant Grade.appraise.calls.size <= index * (to - start)
 
     spec before = choice.total
-    for column, length in grade.lengths_cm {
-      invariant choice.is_reached(start, to, best, stem, grades, kerf) and choice.total >= before
+    for column in 0..grade.lengths_cm.size {
+      invariant choice.is_reached(start, to, best, stem, grades, kerf, margin)
+        and choice.total >= before
       invariant every end in start + 1..=to {
         if grade.offer(stem, start, end) is some(cents)
-            and (column == grade.lengths_cm.size or end - start < grade.lengths_cm[column]) {
+            and grade.has_margin(end - start, margin)
+            and (column == grade.lengths_cm.size
+              or end - start < grade.shortest_in(column, margin)) {
           cents + best[end + kerf] <= choice.total
         }
       }
 
       invariant Grade.appraise.calls.size <= (index + 1) * (to - start)
       invariant if column < grade.lengths_cm.size {
-        Grade.appraise.calls.size < index * (to - start) + grade.lengths_cm[column]
+        Grade.appraise.calls.size < index * (to - start) + grade.shortest_in(column, margin)
       }
 
       spec so_far = choice.total
-      for end in start + length..min(start + grade.longest_in(column), to) + 1 {
+      shortest = grade.shortest_in(column, margin)
+      for end in start + shortest..min(start + grade.longest_in(column, margin), to) + 1 {
         invariant Grade.appraise.calls.size <= (index + 1) * (to - start)
         invariant Grade.appraise.calls.size < index * (to - start) + end - start
-        invariant choice.is_reached(start, to, best, stem, grades, kerf) and choice.total >= so_far
-        invariant every tried in start + length..end {
+        invariant choice.is_reached(start, to, best, stem, grades, kerf, margin)
+          and choice.total >= so_far
+        invariant every tried in start + shortest..end {
           if grade.offer(stem, start, tried) is some(cents) {
             cents + best[tried + kerf] <= choice.total
           }
@@ -261,9 +344,12 @@ proof fn none_beats_table(
   stem: Stem,
   grades: [Grade],
   kerf: Int,
+  margin: Int,
 ) {
-  require table.is_unbeaten(from, stem, grades, kerf) and 0 <= from <= table.to + kerf
-  claim if is_possible(rival, stem, grades, kerf) and lies_within(rival, from, table.to) {
+  require table.is_unbeaten(from, stem, grades, kerf, margin) and 0 <= from <= table.to + kerf
+  claim if is_possible(rival, stem, grades, kerf)
+      and is_allowed(rival, [], grades, margin)
+      and lies_within(rival, from, table.to) {
     worth(rival) <= table.best[from]
   }
 
@@ -272,10 +358,11 @@ proof fn none_beats_table(
   }
 
   if is_possible(rival, stem, grades, kerf)
+      and is_allowed(rival, [], grades, margin)
       and lies_within(rival, from, table.to)
       and rival.size > 0 {
     log = rival[0]
-    none_beats_table(table, rival[1..], log.end + kerf, stem, grades, kerf)
+    none_beats_table(table, rival[1..], log.end + kerf, stem, grades, kerf, margin)
 
     // The rest of the rival is worth at most the table's total there, and its first log was tried.
     prove log.cents + table.best[log.end + kerf] <= table.best[log.start]

@@ -58,11 +58,11 @@ pub fn split(tree: Tree, best: [Log]) -> Causes {
   }
 
   after_grade = plan.value(regraded)
-  after_waste = plan.value(best_plan_keeping(regraded, tree.stem, tree.grades, tree.kerf))
+  after_waste = plan.value(best_plan_keeping(regraded, tree.stem, tree.grades, tree.kerf, 0))
   after_rejects = if tree.rejects.is_empty() {
     after_waste  // The same logs stay, so the search needn't be repeated.
   } else {
-    plan.value(best_plan_keeping(valid, tree.stem, tree.grades, tree.kerf))
+    plan.value(best_plan_keeping(valid, tree.stem, tree.grades, tree.kerf, 0))
   }
 
   Causes {

@@ -6,7 +6,7 @@ const as_sawlog = 0
 const as_pulp = 1
 
 fn causes_of(felled: Tree) -> (Int, Int, Int, Int) {
-  causes = split(felled, bucking.best_plan(felled.stem, felled.grades, felled.kerf))
+  causes = split(felled, bucking.best_plan(felled.stem, felled.grades, felled.kerf, 0))
   (causes.grade, causes.waste, causes.rejects, causes.lengths)
 }
 
@@ -42,7 +42,7 @@ fn most_around(
     .filter(free => not free.is_empty())
     .sum(free => {
       (from, to) = (free[0], free[0] + free.size)
-      most_by_trying_all(diameters[from..to + 1], rot[from..to], grades, kerf)
+      most_by_trying_all(diameters[from..to + 1], rot[from..to], grades, kerf, 0)
     })
 }
 
@@ -87,7 +87,7 @@ test "the causes agree with taking the steps by trying every plan" (
     as_dearest + for_rejects,
     as_dearest + for_rejects + most_around(all, diameters, rot, grades, kerf),
     as_dearest + most_around(valid, diameters, rot, grades, kerf),
-    most_by_trying_all(diameters, rot, grades, kerf),
+    most_by_trying_all(diameters, rot, grades, kerf, 0),
   ]
   expect steps.is_sorted()
   expect causes_of(felled)

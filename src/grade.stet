@@ -64,15 +64,32 @@ pub spec fn Grade.offer(self, stem: Stem, start: Int, end: Int) -> Int? {
   volume_mm3(stem.diameters, start, end) / 1000 * price / 1_000_000
 }
 
-// The longest log that's priced under the length at `column`. Its overlength ends where the next
-// length begins.
-pub fn Grade.longest_in(self, column: Size) -> Int {
+// The length is far enough from both ends of some listed length's window. That's `margin`, or half
+// the overlength if that's less.
+pub spec fn Grade.has_margin(self, length: Int, margin: Int) -> Bool {
+  clear = min(margin, @overlength_cm / 2)
+  any listed in @lengths_cm {
+    length - listed >= clear and listed + @overlength_cm - length >= clear
+  }
+}
+
+// The shortest log that has the margin in the window of the length at `column`.
+pub fn Grade.shortest_in(self, column: Size, margin: Cm) -> Int {
   require column < @lengths_cm.size
 
-  with_overlength = @lengths_cm[column] + @overlength_cm
-  next = @lengths_cm.get(column + 1) else return with_overlength
-  min(with_overlength, next - 1)
+  @lengths_cm[column] + @own_margin(margin)
 }
+
+// The longest such log. Those that have the margin in the next window too are left to that one.
+pub fn Grade.longest_in(self, column: Size, margin: Cm) -> Int {
+  require column < @lengths_cm.size
+
+  longest = @lengths_cm[column] + @overlength_cm - @own_margin(margin)
+  if column + 1 == @lengths_cm.size { return longest }
+  min(longest, @shortest_in(column + 1, margin) - 1)
+}
+
+fn Grade.own_margin(self, margin: Cm) -> Int { min(margin, @overlength_cm / 2) }
 
 // The thinnest top that has a price at this length, or none if no top has.
 pub fn Grade.thinnest_top(self, length: Int) -> Mm? {

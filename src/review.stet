@@ -30,7 +30,7 @@ pub type Review {
 pub fn Review.new(take tree: Tree) -> Review {
   claim identical(result.tree, old tree)
 
-  best = bucking.best_plan(tree.stem, tree.grades, tree.kerf)
+  best = bucking.best_plan(tree.stem, tree.grades, tree.kerf, 0)
   loss = plan.value(best) - plan.value(tree.logs)
   split = causes.split(tree, best)
 

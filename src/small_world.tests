@@ -7,9 +7,11 @@ import ./stem { Stem, Zone }
 
 pub type Small = Int where 0 <= it <= 3
 
+type Overlength = Int where 0 <= it <= 5
+
 pub data SmallGrade {
   shortest: Small,
-  overlength: Small,
+  overlength: Overlength,
   top: Small,
   thickest: Small,
   rot: Small,
@@ -61,14 +63,32 @@ pub fn SmallGrade.pays(self, diameters: [Int], rot: [Bool]) -> Int? {
   mm3 / 1000 * eur / 10_000
 }
 
-pub fn most_by_trying_all(diameters: [Int], rot: [Bool], grades: [SmallGrade], kerf: Int) -> Int {
+// Whether the program may choose this length, from the ticket's words.
+pub fn SmallGrade.can_hit(self, length: Int, margin: Int) -> Bool {
+  [@shortest + 1, @shortest + 3].any(listed => {
+    to_nearer_end = min(length - listed, listed + @overlength - length)
+    to_nearer_end >= margin or to_nearer_end == @overlength / 2
+  })
+}
+
+pub fn most_by_trying_all(
+  diameters: [Int],
+  rot: [Bool],
+  grades: [SmallGrade],
+  kerf: Int,
+  margin: Int,
+) -> Int {
   if rot.is_empty() { return 0 }
-  var most = most_by_trying_all(diameters[1..], rot[1..], grades, kerf)
+  var most = most_by_trying_all(diameters[1..], rot[1..], grades, kerf, margin)
   for length in 1..=rot.size {
-    cents = grades.filter_map(grade => grade.pays(diameters[..length + 1], rot[..length])).max()
+    cents = grades
+        .filter(grade => grade.can_hit(length, margin))
+        .filter_map(grade => grade.pays(diameters[..length + 1], rot[..length]))
+        .max()
       else continue
     next = min(length + kerf, rot.size)
-    most = max(most, cents + most_by_trying_all(diameters[next..], rot[next..], grades, kerf))
+    most =
+      max(most, cents + most_by_trying_all(diameters[next..], rot[next..], grades, kerf, margin))
   }
 
   most

@@ -1,7 +1,8 @@
 // Why searching each gap by itself finds the best plan that keeps some logs.
 part of bucking
 
-// No plan for the stretch from..to that has the `kept` logs brings more than `total`.
+// No plan for the stretch from..to that has the `kept` logs, and the margin in its others, brings
+// more than `total`.
 spec fn is_most(
   total: Int,
   kept: [Log],
@@ -10,10 +11,12 @@ spec fn is_most(
   stem: Stem,
   grades: [Grade],
   kerf: Int,
+  margin: Int,
 ) -> Bool {
   every rival: List<Log> {
     if is_possible(rival, stem, grades, kerf)
         and keeps(rival, kept)
+        and is_allowed(rival, kept, grades, margin)
         and lies_within(rival, from, to) {
       worth(rival) <= total
     }
@@ -34,14 +37,18 @@ proof fn adds_gap(
   stem: Stem,
   grades: [Grade],
   kerf: Int,
+  margin: Int,
 ) {
   require kerf >= 0 and fits(kept, stem.length, kerf)
-  require is_most(below, kept, 0, above(kept, kerf) - kerf, stem, grades, kerf)
-  require is_most(in_gap, [], above(kept, kerf), to, stem, grades, kerf)
-  claim is_most(below + in_gap, kept, 0, to, stem, grades, kerf)
+  require is_most(below, kept, 0, above(kept, kerf) - kerf, stem, grades, kerf, margin)
+  require is_most(in_gap, [], above(kept, kerf), to, stem, grades, kerf, margin)
+  claim is_most(below + in_gap, kept, 0, to, stem, grades, kerf, margin)
 
   prove every rival: List<Log> {
-    if is_possible(rival, stem, grades, kerf) and keeps(rival, kept) and lies_within(rival, 0, to) {
+    if is_possible(rival, stem, grades, kerf)
+        and keeps(rival, kept)
+        and is_allowed(rival, kept, grades, margin)
+        and lies_within(rival, 0, to) {
       worth(rival) <= below + in_gap
     }
   } by {
@@ -54,14 +61,23 @@ proof fn adds_gap(
 }
 
 // A rival that ends with the next kept log has only a plan for the stretch below it besides.
-proof fn adds_log(below: Int, kept: [Log], at: Int, stem: Stem, grades: [Grade], kerf: Int) {
+proof fn adds_log(
+  below: Int,
+  kept: [Log],
+  at: Int,
+  stem: Stem,
+  grades: [Grade],
+  kerf: Int,
+  margin: Int,
+) {
   require kerf >= 0 and fits(kept, stem.length, kerf) and 0 <= at < kept.size
-  require is_most(below, kept[..at], 0, kept[at].start - kerf, stem, grades, kerf)
-  claim is_most(below + kept[at].cents, kept[..at + 1], 0, kept[at].end, stem, grades, kerf)
+  require is_most(below, kept[..at], 0, kept[at].start - kerf, stem, grades, kerf, margin)
+  claim is_most(below + kept[at].cents, kept[..at + 1], 0, kept[at].end, stem, grades, kerf, margin)
 
   prove every rival: List<Log> {
     if is_possible(rival, stem, grades, kerf)
         and keeps(rival, kept[..at + 1])
+        and is_allowed(rival, kept[..at + 1], grades, margin)
         and lies_within(rival, 0, kept[at].end) {
       worth(rival) <= below + kept[at].cents
     }
