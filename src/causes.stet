@@ -1,7 +1,10 @@
 // Splits a stem's loss into its causes, by improving the operator's cuts a step at a time.
-import ./bucking { best_plan_keeping, is_possible, is_sold, keeps, worth }
+import ./bucking {
+  best_plan, best_plan_keeping, has_margin, is_allowed, is_possible, is_sold, keeps, worth,
+}
 import ./grade { Grade }
-import ./plan { Log }
+import ./plan { Log, fits }
+import ./profile { Cm }
 import ./stem { Stem }
 import ./tree { Tree }
 
@@ -28,13 +31,29 @@ pub spec fn Causes.is_split_of(self, loss: Int) -> Bool {
     and @grade + @waste + @rejects + @lengths == loss
 }
 
-// `best` is the most valuable plan for the whole stem, which is the last step.
-pub fn split(tree: Tree, best: [Log]) -> Causes {
-  proved require every rival: List<Log> {
-    if is_possible(rival, tree.stem, tree.grades, tree.kerf) { worth(rival) <= worth(best) }
+// Each log has the margin, or else is just where the operator cut one.
+pub spec fn can_be_hit(logs: [Log], tree: Tree, margin: Int) -> Bool {
+  every log in logs {
+    has_margin(log, tree.grades, margin)
+      or any own in tree.logs { own.start == log.start and own.end == log.end }
   }
+}
 
-  claim result.is_split_of(worth(best) - worth(tree.logs))
+// The plan that the steps end with, and what each of them added.
+pub data Improved { logs: List<Log>, causes: Causes }
+
+// Her own logs needn't have the margin, so cutting them anew can lose money. Such a step is
+// skipped.
+pub fn improve(tree: Tree, margin: Cm) -> Improved {
+  claim fits(result.logs, tree.stem.length, tree.kerf) and can_be_hit(result.logs, tree, margin)
+  claim every log in result.logs { is_sold(log, tree.stem, tree.grades) }
+  claim result.causes.is_split_of(worth(result.logs) - worth(tree.logs))
+  claim every rival: List<Log> {
+    if is_possible(rival, tree.stem, tree.grades, tree.kerf)
+        and is_allowed(rival, [], tree.grades, margin) {
+      worth(rival) <= worth(result.logs)
+    }
+  }
 
   var regraded = List<Log>(), valid = List<Log>()
   for at, log in tree.logs {
@@ -57,21 +76,31 @@ pub fn split(tree: Tree, best: [Log]) -> Causes {
     }
   }
 
-  after_grade = plan.value(regraded)
-  after_waste = plan.value(best_plan_keeping(regraded, tree.stem, tree.grades, tree.kerf, 0))
-  after_rejects = if tree.rejects.is_empty() {
-    after_waste  // The same logs stay, so the search needn't be repeated.
+  filled = best_plan_keeping(regraded, tree.stem, tree.grades, tree.kerf, margin)
+  recut = if tree.rejects.is_empty() {
+    copy filled  // The same logs stay, so the search needn't be repeated.
   } else {
-    plan.value(best_plan_keeping(valid, tree.stem, tree.grades, tree.kerf, 0))
+    unless_worse(best_plan_keeping(valid, tree.stem, tree.grades, tree.kerf, margin), filled)
   }
 
-  Causes {
-    grade: after_grade - plan.value(tree.logs),
-    waste: after_waste - after_grade,
-    rejects: after_rejects - after_waste,
-    lengths: plan.value(best) - after_rejects,
+  anew = best_plan(tree.stem, tree.grades, tree.kerf, margin)
+  logs = unless_worse(anew, without_worthless(recut))
+  causes = Causes {
+    grade: plan.value(regraded) - plan.value(tree.logs),
+    waste: plan.value(filled) - plan.value(regraded),
+    rejects: plan.value(recut) - plan.value(filled),
+    lengths: plan.value(logs) - plan.value(recut),
   }
+
+  Improved { logs, causes }
 }
+
+fn unless_worse(take next: List<Log>, before: [Log]) -> List<Log> {
+  if plan.value(next) < plan.value(before) { copy before } else { next }
+}
+
+// A reject that meets no grade is never suggested.
+fn without_worthless(logs: [Log]) -> List<Log> { logs.filter(log => log.cents != 0) }
 
 // The log stays where it is, and is sold as the dearest grade that it meets.
 fn as_dearest(log: Log, stem: Stem, grades: [Grade]) -> Log {

@@ -5,16 +5,16 @@ import ./tree { PieceLength }
 const as_sawlog = 0
 const as_pulp = 1
 
-fn causes_of(felled: Tree) -> (Int, Int, Int, Int) {
-  causes = split(felled, bucking.best_plan(felled.stem, felled.grades, felled.kerf, 0))
+fn causes_of(felled: Tree, margin: Cm) -> (Int, Int, Int, Int) {
+  causes = improve(felled, margin).causes
   (causes.grade, causes.waste, causes.rejects, causes.lengths)
 }
 
 // A 910 cm cylinder, whose best logs are sawlogs of 505 and 404 cm, for 1427 and 1015 cents.
-fn causes_on_cylinder(logs: [(PieceLength, Size)]) -> (Int, Int, Int, Int) {
+fn causes_on_cylinder(logs: [(PieceLength, Size)], margin: Cm = 0) -> (Int, Int, Int, Int) {
   var felled = Tree("1", "pine", stem_of([(0, 200), (910, 200)]), [sawlog(), pulp()], 1)
   for (length, grade) in logs { felled.cut_log(length, grade) }
-  causes_of(felled)
+  causes_of(felled, margin)
 }
 
 test causes_on_cylinder {
@@ -28,6 +28,20 @@ test causes_on_cylinder {
   [(505, as_sawlog), (400, as_sawlog)] => (0, 0, 0, 1015 - 1005)
 }
 
+test "a step cuts with the margin, and is skipped if that would lose money" {
+  // Sawlogs of 403, 502 and 503 cm bring 1012, 1419 and 1422 cents.
+  expect causes_on_cylinder([], 2) == (0, 1422 + 1012, 0, 0)
+  expect causes_on_cylinder([(502, as_sawlog), (399, as_sawlog)], 2) == (0, 0, 1012 - 376, 3)
+  expect causes_on_cylinder([(505, as_sawlog), (404, as_sawlog)], 2) == (0, 0, 0, 0)
+  expect causes_on_cylinder([(505, as_sawlog), (404, as_pulp)], 2) == (1015 - 380, 0, 0, 0)
+  expect causes_on_cylinder([(505, as_sawlog)], 2) == (0, 1012, 0, 0)
+
+  // The reject is paid 283 cents as pulp, and its wood is too short for any log that has the
+  // margin.
+  expect causes_on_cylinder([(301, as_sawlog), (505, as_sawlog)], 2)
+    == (0, 0, 0, 1422 + 1012 - 283 - 1427)
+}
+
 // The most that can be cut from the wood that's a whole saw cut clear of these logs.
 fn most_around(
   logs: [(Int, Int)],
@@ -35,6 +49,7 @@ fn most_around(
   rot: [Bool],
   grades: [SmallGrade],
   kerf: Int,
+  margin: Int,
 ) -> Int {
   List
     .filled_by(rot.size, cm => Int(cm))
@@ -42,7 +57,7 @@ fn most_around(
     .filter(free => not free.is_empty())
     .sum(free => {
       (from, to) = (free[0], free[0] + free.size)
-      most_by_trying_all(diameters[from..to + 1], rot[from..to], grades, kerf, 0)
+      most_by_trying_all(diameters[from..to + 1], rot[from..to], grades, kerf, margin)
     })
 }
 
@@ -54,6 +69,7 @@ test "the causes agree with taking the steps by trying every plan" (
   grades: [SmallGrade; 3],
   pieces: Pieces,
   kerf: Small,
+  margin: Small,
 ) {
   (stem, diameters) = small_stem(slices)
   rot = slices.map(slice => slice.1)
@@ -82,14 +98,29 @@ test "the causes agree with taking the steps by trying every plan" (
     start = end + kerf
   }
 
-  steps = [
+  anew = most_by_trying_all(diameters, rot, grades, kerf, margin)
+  var steps = [
     for_valid + for_rejects,
     as_dearest + for_rejects,
-    as_dearest + for_rejects + most_around(all, diameters, rot, grades, kerf),
-    as_dearest + most_around(valid, diameters, rot, grades, kerf),
-    most_by_trying_all(diameters, rot, grades, kerf, 0),
+    as_dearest + for_rejects + most_around(all, diameters, rot, grades, kerf, margin),
+    as_dearest + most_around(valid, diameters, rot, grades, kerf, margin),
+    anew,
   ]
+
+  // Only a margin can make a step lose money, and then it's skipped.
+  expect margin > 0 or steps.is_sorted()
+  for at in 3..5 { steps[at] = max(steps[at], steps[at - 1]) }
   expect steps.is_sorted()
-  expect causes_of(felled)
+
+  improved = improve(felled, margin)
+  expect plan.value(improved.logs) == steps[4]
+  for log in improved.logs {
+    grade = grades[log.grade]
+    expect grade.pays(diameters[log.start..log.end + 1], rot[log.start..log.end]) == log.cents
+    expect grade.can_hit(log.end - log.start, margin)
+      or (all.has((log.start, log.end)) and steps[4] > anew)
+  }
+
+  expect causes_of(felled, margin)
     == (steps[1] - steps[0], steps[2] - steps[1], steps[3] - steps[2], steps[4] - steps[3])
 }

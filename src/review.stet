@@ -1,12 +1,14 @@
 // Sets the operator's cuts beside the best ones, and ranks the day's trees by what was lost.
 import cores
-import ./bucking { is_possible, is_sold, worth }
-import ./causes { Causes }
+import ./bucking { is_allowed, is_possible, is_sold, worth }
+import ./causes { Causes, Improved, can_be_hit }
 import ./plan { Log, fits }
+import ./profile { Cm }
 import ./tree { Tree }
 
 pub type Review {
   pub readonly tree: Tree,
+  pub readonly margin: Cm,
   pub readonly suggested: List<Log>,
   pub readonly loss: Int,  // in cents
   pub readonly causes: Causes,
@@ -16,28 +18,29 @@ pub type Review {
   claim every log in @suggested {
     @tree.grades[log.grade].accepts(@tree.stem, log.start, log.end)
   }
+  claim can_be_hit(@suggested, @tree, @margin)
   // Following the advice never costs the operator money.
   claim @loss == worth(@suggested) - worth(@tree.logs) and @loss >= 0
   claim @causes.is_split_of(@loss)
   claim every rival: List<Log> {
-    if is_possible(rival, @tree.stem, @tree.grades, @tree.kerf) {
+    if is_possible(rival, @tree.stem, @tree.grades, @tree.kerf)
+        and is_allowed(rival, [], @tree.grades, @margin) {
       worth(rival) <= worth(@suggested)
     }
   }
   // Cuts that can't be beaten aren't corrected.
   claim if @loss == 0 and (every log in @tree.logs { log.cents > 0 }) { @suggested == @tree.logs }
 
-pub fn Review.new(take tree: Tree) -> Review {
-  claim identical(result.tree, old tree)
+pub fn Review.new(take tree: Tree, margin: Cm) -> Review {
+  claim identical(result.tree, old tree) and result.margin == margin
 
-  best = bucking.best_plan(tree.stem, tree.grades, tree.kerf, 0)
+  Improved { logs: best, causes: split } = causes.improve(tree, margin)
   loss = plan.value(best) - plan.value(tree.logs)
-  split = causes.split(tree, best)
 
   // If her own cuts are as good as any, a different plan would only look like a correction.
   is_as_good = loss == 0 and tree.logs.all(log => log.cents > 0)
   suggested = if is_as_good { copy tree.logs } else { best }
-  Review { tree, suggested, loss, causes: split }
+  Review { tree, margin, suggested, loss, causes: split }
 }
 
 pub spec fn is_largest_first(reviews: [Review]) -> Bool {
@@ -57,10 +60,11 @@ pub fn rank(edit reviews: List<Review>) {
   reviews.sort_by(review => -review.loss)
 }
 
-pub fn review_day(trees: [Tree]) -> List<Review> {
+pub fn review_day(trees: [Tree], margin: Cm = 0) -> List<Review> {
   claim is_ranking_of(result, trees)
+  claim every review in result { review.margin == margin }
 
-  var reviews = cores.map(trees, tree => Review(tree))
+  var reviews = cores.map(trees, tree => Review(tree, margin))
 
   // Whichever core finishes first, each tree has its review, and ranking only moves them.
   prove identical(reviews.map(review => review.tree), trees)

@@ -12,22 +12,49 @@ fn cut(name: Str, logs: [(PieceLength, Size)]) -> Tree {
 }
 
 test "the loss is what the best plan would have added" {
-  review = Review(cut("1", [(500, as_pulp), (400, as_sawlog)]))
+  review = Review(cut("1", [(500, as_pulp), (400, as_sawlog)]), 0)
   expect review.loss == (1427 + 1015) - (471 + 1005)
 }
 
 test "a plan that can't be beaten is suggested as it is" {
   felled =
     cut("1", each([(505, as_sawlog), (404, as_sawlog)], [(404, as_sawlog), (505, as_sawlog)]))
-  review = Review(felled)
+  review = Review(felled, 0)
   expect review.loss == 0 and review.suggested == felled.logs
 }
 
 test "a worthless log is never suggested, even if nothing better can be cut" {
   var felled = Tree("1", "pine", stem_of([(0, 50), (400, 40)]), [pulp()], 1)
   felled.cut_log(300, 0)
-  review = Review(felled)
+  review = Review(felled, 0)
   expect review.loss == 0 and review.suggested == []
+}
+
+// The suggested logs on a cylinder of this length, with a margin of 2.
+fn suggested_on(stem_cm: Cm, logs: [(PieceLength, Size)]) -> List<(Int, Int, Int)> {
+  var felled = Tree("1", "pine", stem_of([(0, 200), (stem_cm, 200)]), [sawlog(), pulp()], 1)
+  for (length, grade) in logs { felled.cut_log(length, grade) }
+  Review(felled, 2).suggested.map(log => (Int(log.start), Int(log.end), Int(log.grade)))
+}
+
+test "her own length is suggested only if no plan that has the margin is as good" {
+  expect suggested_on(505, [(500, as_sawlog)]) == [(0, 503, as_sawlog)]
+  expect suggested_on(505, [(505, as_sawlog)]) == [(0, 505, as_sawlog)]
+  expect suggested_on(500, [(500, as_pulp)]) == [(0, 500, as_sawlog)]
+  expect suggested_on(808, [(505, as_sawlog)]) == [(0, 403, as_sawlog), (404, 807, as_sawlog)]
+  expect suggested_on(908, [(505, as_sawlog)]) == [(0, 505, as_sawlog), (506, 908, as_sawlog)]
+}
+
+test "a paid reject may stay in the suggestion, but a worthless one doesn't" {
+  expect suggested_on(310, [(300, as_sawlog), (9, as_pulp)]) == [(0, 310, as_pulp)]
+  expect suggested_on(301, [(301, as_sawlog)]) == [(0, 301, as_pulp)]
+  expect suggested_on(510, [(505, as_sawlog), (4, as_pulp)]) == [(0, 505, as_sawlog)]
+
+  var felled = Tree("1", "pine", stem_of([(0, 140), (510, 140)]), [sawlog(), pulp()], 1)
+  felled.cut_log(500, as_sawlog)
+  felled.cut_log(9, as_pulp)
+  review = Review(felled, 2)
+  expect review.loss == 0 and review.suggested == felled.logs[..1]
 }
 
 test "the largest losses come first, and ties keep the day's order" {
