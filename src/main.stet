@@ -23,12 +23,15 @@ data Options {
   cuts: cli.File,       // CSV: stem, length_cm, grade, in order from the butt
   prices: cli.File,     // JSON: the grades, with their limits and prices
   kerf: Cm = 1,         // the width of a saw cut
+  margin: Cm = 0,       // how far inside both ends of its window a suggested length has to be
   worst: chart.Count?,  // draw only the N stems with the largest losses
   table: Table?,        // write this table as CSV, in place of the chart
   out: cli.File?,       // save the chart or the table here, and don't print it
 }
 
-Options is cli.Cli { kerf as "--kerf CM", table as "--table", out as "-o --out" }
+Options is cli.Cli {
+  kerf as "--kerf CM", margin as "--margin CM", table as "--table", out as "-o --out"
+}
 
 type FailureCode = u8 where it > 0
 data Failure { exit_code: FailureCode, message: Text }
@@ -150,11 +153,14 @@ fn run(options: Options) {
   // The logs table gives each plan the worth that it has on all those trees.
   claim before tables.logs(tallies, _) {
     any read_day(_, _) returned read {
-      any review.review_day(_) returned reviews {
+      any review.review_day(_, _) returned reviews {
         review.is_ranking_of(reviews, read.trees) and tally.agree(tallies, reviews)
       }
     }
   }
+
+  // The day is reviewed with the margin that was asked for.
+  claim before review.review_day(_, margin) { margin == options.margin }
 
   grades = read_prices(options.prices)
   Day { trees, stems_separator } = read_day(options, grades)
@@ -165,7 +171,7 @@ fn run(options: Options) {
 
   if doubts.about_price_list(grades, trees) is some(doubt) { warn(doubt) }
 
-  reviews = review.review_day(trees)
+  reviews = review.review_day(trees, options.margin)
   tallies = tally.by_species(reviews, trees)
   style = tables.style_for(stems_separator)
   output = match options.table {
