@@ -1,5 +1,6 @@
 import ./grade { PriceRow }
 import ./helpers { pulp, sawlog, stem_of }
+import ./profile { Cm }
 import ./stem { Zone }
 import ./tree { PieceLength, Tree }
 
@@ -10,8 +11,8 @@ fn pine(name: Str, lengths: [PieceLength], zones: [Zone] = []) -> Tree {
   felled
 }
 
-fn chart_of(trees: [Tree], worst: Count? = none) -> Text {
-  reviews = review.review_day(trees)
+fn chart_of(trees: [Tree], worst: Count? = none, margin: Cm = 0) -> Text {
+  reviews = review.review_day(trees, margin)
   draw(reviews, tally.by_species(reviews, trees), [sawlog(), pulp()], worst)
 }
 
@@ -62,6 +63,14 @@ test "the largest losses are drawn first, and the totals cover the whole day" {
   expect texts(worst, "totals")
     == ["{texts(all, "totals")[0]} Showing the 2 with the largest loss."]
   expect texts(worst, "title right bad") == ["€26.79 lost"]
+}
+
+test "the totals give the margin, unless it's 0" {
+  trees = [pine("a", [400, 400]), pine("b", [])]
+  expect not chart_of(trees).contains("margin")
+  expect texts(chart_of(trees, worst: 1, margin: 2), "totals") == [
+    "2 stems, cut for €20.10 of a possible €40.48 (49.6%). Lengths are chosen with a margin of 2 cm. Showing the 1 with the largest loss.",
+  ]
 }
 
 test "a panel gives its causes that aren't 0" {

@@ -16,7 +16,9 @@ pub fn draw(reviews: [Review], shown: Int, palette: Palette) -> Panel {
   loss = reviews.sum(review => review.loss)
   stems = reviews.size.with_noun("stem", "stems")
   part = if shown < reviews.size { " Showing the {shown} with the largest loss." } else { "" }
-  totals = "{stems}, cut for {euros(actual)} of a possible {euros(actual + loss)}{share(actual, actual + loss)}.{part}"
+  margin = reviews[0].margin  // The whole day has the same one.
+  aim = if margin > 0 { " Lengths are chosen with a margin of {margin} cm." } else { "" }
+  totals = "{stems}, cut for {euros(actual)} of a possible {euros(actual + loss)}{share(actual, actual + loss)}.{aim}{part}"
   legend = draw_legend(palette)
   shapes = Html.join([
     svg.text("title", text_left, 38.0, "Stem profiles and cuts"),
