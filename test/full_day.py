@@ -13,6 +13,7 @@ import sys
 import xml.etree.ElementTree as xml
 
 STEMS = int(sys.argv[1]) if len(sys.argv) > 1 else 1500
+MARGIN = int(sys.argv[2]) if len(sys.argv) > 2 else 0
 KERF = 1
 CAUSES = ["grade", "waste", "rejects", "lengths"]
 PLOT_LEFT, PLOT_WIDTH = 84, 900
@@ -72,6 +73,12 @@ class Stem:
                 return None
         price = rows[-1]["eur_per_m3"][columns[-1]]
         return sum(self.slices[start:end]) // 1000 * price // 10_000 if price else None
+
+    def has_margin(self, start, end, name):
+        grade = GRADES[self.species, name]
+        margin = min(MARGIN, grade["overlength_cm"] // 2)
+        return any(length + margin <= end - start <= length + grade["overlength_cm"] - margin
+                   for length in grade["lengths_cm"])
 
     def offers(self, start, end):
         """What this log brings as each grade that it meets."""
@@ -193,6 +200,8 @@ def check(panel, stem):
         (start, end, stem.paid(start, end, name)) for start, end, name in stem.cuts
         if name != "waste"]
     assert all(cents == stem.cents(start, end, name) for start, end, name, cents in best)
+    assert all(stem.has_margin(start, end, name) or (start, end) in [log[:2] for log in actual]
+               for start, end, name, _ in best)
     assert all(a[1] + KERF <= b[0] for a, b in zip(best, best[1:]))
 
     for logs, sums in zip([actual, best], texts(panel, "small quiet right"), strict=True):
@@ -236,7 +245,7 @@ def check_bars(cards, labels, sizes):
 
 def run(*options):
     return subprocess.run([os.environ["PROGRAM"], "--stems", "stems.csv", "--defects", "defects.csv",
-                           "--cuts", "cuts.csv", "--prices", PRICES, *options],
+                           "--cuts", "cuts.csv", "--prices", PRICES, "--margin", str(MARGIN), *options],
                           check=True, stdout=subprocess.PIPE, text=True).stdout
 
 
@@ -291,6 +300,7 @@ assert table("logs") == [
 cut, best, loss, *causes = map(sum, zip(*(row[2:] for row in rows)))
 assert [sum(amount[plan][2] for amount in amounts.values()) for plan in [0, 1]] == [cut, best]
 assert list(map(cents_in, texts(chart, "totals")[0].split(" of a possible "))) == [cut, best]
+assert (f"margin of {MARGIN} cm" in texts(chart, "totals")[0]) == (MARGIN > 0)
 
 check_bars(summaries[:1], [f"€{euros(cents)} {percent(cents, loss)}" for cents in causes], causes)
 labels, volumes = [], []

@@ -19,3 +19,7 @@ grep -qF 'logs 15000 + saw 0 + waste 0 cm' day.svg
 grep -qxF '1,pine,1325359512.70,2650719025.50,1325359512.80,0.00,1325182798.10,0.00,176714.70' stems.out
 "$PROGRAM" --stems stems.csv --cuts cuts.csv --prices prices.json --table logs -o logs.out
 grep -qxF 'pine,any,1,1,13253.595,1325359512.70,1,26507.190,2650719025.50' logs.out
+
+# The widest margin leaves only 7,501 cm. A second log then can't fit, in either plan.
+"$PROGRAM" --stems stems.csv --cuts cuts.csv --prices prices.json --margin 15000 --table stems -o stems.out
+grep -qxF '1,pine,1325359512.70,1325536227.30,176714.60,0.00,0.00,0.00,176714.60' stems.out
