@@ -55,6 +55,18 @@ pub fn improve(tree: Tree, margin: Cm) -> Improved {
     }
   }
 
+  // A length of hers that lacks the margin stays only if no plan that has it is worth as much.
+  claim (every log in result.logs { has_margin(log, tree.grades, margin) })
+    or every rival: List<Log> {
+      if is_possible(rival, tree.stem, tree.grades, tree.kerf)
+          and is_allowed(rival, [], tree.grades, margin) {
+        worth(rival) < worth(result.logs)
+      }
+    }
+
+  // The causes' searches have the margin too, even where their logs aren't suggested.
+  claim before best_plan_keeping(_, _, _, _, used) { used == margin }
+
   var regraded = List<Log>(), valid = List<Log>()
   for at, log in tree.logs {
     invariant regraded.size == at and worth(regraded) >= worth(tree.logs[..at])
@@ -65,6 +77,7 @@ pub fn improve(tree: Tree, margin: Cm) -> Improved {
     invariant is_possible(regraded, tree.stem, tree.grades, tree.kerf)
     invariant is_possible(valid, tree.stem, tree.grades, tree.kerf)
     invariant keeps(regraded, valid)
+    invariant can_be_hit(regraded, tree, margin)
     invariant valid.is_empty() or (at > 0 and valid[valid.size - 1].end <= tree.logs[at - 1].end)
 
     if tree.rejects.any(reject => reject.log == at) {
@@ -84,7 +97,7 @@ pub fn improve(tree: Tree, margin: Cm) -> Improved {
   }
 
   anew = best_plan(tree.stem, tree.grades, tree.kerf, margin)
-  logs = unless_worse(anew, without_worthless(recut))
+  logs = unless_worse(anew, without_worthless(recut, tree))
   causes = Causes {
     grade: plan.value(regraded) - plan.value(tree.logs),
     waste: plan.value(filled) - plan.value(regraded),
@@ -100,7 +113,22 @@ fn unless_worse(take next: List<Log>, before: [Log]) -> List<Log> {
 }
 
 // A reject that meets no grade is never suggested.
-fn without_worthless(logs: [Log]) -> List<Log> { logs.filter(log => log.cents != 0) }
+fn without_worthless(logs: [Log], tree: Tree) -> List<Log> {
+  proved require fits(logs, tree.stem.length, tree.kerf)
+  claim fits(result, tree.stem.length, tree.kerf) and worth(result) == worth(logs)
+  claim every log in result { log.cents != 0 and logs.has(log) }
+
+  var paid = List<Log>()
+  for at, log in logs {
+    invariant fits(paid, tree.stem.length, tree.kerf) and worth(paid) == worth(logs[..at])
+    invariant paid.is_empty() or (at > 0 and paid[paid.size - 1].end <= logs[at - 1].end)
+    invariant every each in paid { each.cents != 0 and logs.has(each) }
+
+    if log.cents != 0 { paid.push(log) }
+  }
+
+  paid
+}
 
 // The log stays where it is, and is sold as the dearest grade that it meets.
 fn as_dearest(log: Log, stem: Stem, grades: [Grade]) -> Log {

@@ -159,7 +159,11 @@ fn run(options: Options) {
     }
   }
 
-  // The day is reviewed with the margin that was asked for.
+  // Her own logs are judged before the margin comes in, and the review uses the one she asked for.
+  claim before day.parse(_, _, _, listed, kerf) {
+    kerf == options.kerf and any price_list.parse(_) returned parsed { identical(listed, parsed) }
+  }
+
   claim before review.review_day(_, margin) { margin == options.margin }
 
   grades = read_prices(options.prices)

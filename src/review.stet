@@ -1,6 +1,6 @@
 // Sets the operator's cuts beside the best ones, and ranks the day's trees by what was lost.
 import cores
-import ./bucking { is_allowed, is_possible, is_sold, worth }
+import ./bucking { has_margin, is_allowed, is_possible, is_sold, worth }
 import ./causes { Causes, Improved, can_be_hit }
 import ./plan { Log, fits }
 import ./profile { Cm }
@@ -28,6 +28,23 @@ pub type Review {
       worth(rival) <= worth(@suggested)
     }
   }
+  // With a margin of 0, no plan at all is worth more.
+  claim if @margin == 0 {
+    every rival: List<Log> {
+      if is_possible(rival, @tree.stem, @tree.grades, @tree.kerf) {
+        worth(rival) <= worth(@suggested)
+      }
+    }
+  }
+  // A plan that lacks the margin is her own, or else is worth more than any that has it.
+  claim (every log in @suggested { has_margin(log, @tree.grades, @margin) })
+    or @suggested == @tree.logs
+    or every rival: List<Log> {
+      if is_possible(rival, @tree.stem, @tree.grades, @tree.kerf)
+          and is_allowed(rival, [], @tree.grades, @margin) {
+        worth(rival) < worth(@suggested)
+      }
+    }
   // Cuts that can't be beaten aren't corrected.
   claim if @loss == 0 and (every log in @tree.logs { log.cents > 0 }) { @suggested == @tree.logs }
 
