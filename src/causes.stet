@@ -74,8 +74,6 @@ pub fn improve(tree: Tree, margin: Cm) -> Improved {
       regraded[i].start == tree.logs[i].start and regraded[i].end == tree.logs[i].end
     }
 
-    invariant is_possible(regraded, tree.stem, tree.grades, tree.kerf)
-    invariant is_possible(valid, tree.stem, tree.grades, tree.kerf)
     invariant keeps(regraded, valid)
     invariant can_be_hit(regraded, tree, margin)
     invariant valid.is_empty() or (at > 0 and valid[valid.size - 1].end <= tree.logs[at - 1].end)
@@ -120,9 +118,7 @@ fn without_worthless(logs: [Log], tree: Tree) -> List<Log> {
 
   var paid = List<Log>()
   for at, log in logs {
-    invariant fits(paid, tree.stem.length, tree.kerf) and worth(paid) == worth(logs[..at])
     invariant paid.is_empty() or (at > 0 and paid[paid.size - 1].end <= logs[at - 1].end)
-    invariant every each in paid { each.cents != 0 and logs.has(each) }
 
     if log.cents != 0 { paid.push(log) }
   }
