@@ -51,3 +51,55 @@ of 150 mm, at €80. Pulpwood is 270 to 560 cm, with a top of 60 mm, at €30 an
    `0:300 1000:200` then loses nothing.
 7. **Ditto marks in an unused column can hide a log.** If two rows of the cuts file each have just `"`
    in a last column of notes, CSV makes that one long note, and the second row's log isn't counted.
+
+## 2027-01-07, a second look at the same program (0273c99)
+I found no wrong plan, sum or ranking, no panic and no lost file. There are two more very small bugs.
+Cases 8 and 9 below matter more than either.
+
+### What I tried
+- The wording of 7,869 rejects' remarks and 3,736 bump warnings, on 6,000 random stems, against a model
+  of my own. All agreed.
+- 4,000 suggested plans given back as her cuts. Each had no reject and was suggested again, except for
+  43 that can't be entered (case 12). Shuffling readings, zones and grades changed no value or cause.
+- Two days' charts in Chromium, one with twenty grades. None of their 20,000 labels overlaps another
+  or is cut off. With twenty grades some colors look alike, such as the 7th and the 20th.
+- Saves that are killed, run three at once or hit a size limit, inputs replaced during a run, closed
+  streams, and odd paths for `--out`. The saved chart was always whole, and no input was touched.
+- Mixed encodings, control characters in names, and misspelling each of the example's defect limits.
+- 1,500 stems with a reading at every centimeter (4 s), with twenty grades for each species (22 s),
+  and with pulpwood's 291 lengths listed one by one (22 s).
+
+### Bugs
+1. **A file is refused for lacking a column that it has.** Begin the stems file with UTF-8's byte order
+   mark, as a spreadsheet does, and the headings `stem,species,position_cm,diameter_mm,note`. Add the
+   rows `1,pine,0,300,` and `1,pine,1000,200,hyvä`, with that ä in Latin-1. It should be read, as it is
+   without the mark, or else be refused for its encoding. It exits with 1 and says "there's no column
+   stem", the same misleading refusal that the owner had mended for UTF-16.
+2. **A name with ß is respelled.** Name a species `weißtanne`, or a grade `großholz`. The tables should
+   write those, since NOTES.md says that such names are shown in lower case, and are never altered.
+   They write `weisstanne` and `grossholz`. No value changes, and Finnish names aren't affected.
+
+### For the owner to decide
+These too follow the rules as they're written, and none gets a warning. The stems are pine, and the
+prices are those in example/prices.json.
+
+8. **A defect that's misspelled in just one grade can hide a loss.** Readings `0:230 500:190`, crook
+   from 200 to 210 cm, and the cut 500 pulpwood lose €8.51. Type `crok` for `crook` in the pine sawlog's
+   `max_defect_cm`, and the chart says "Nothing lost". Pulpwood still mentions crook, so there's no
+   warning of that, and none of `crok`. On the example day, misspelling that grade's `dry branches`
+   turns €47.95 lost into €36.89.
+9. **With few readings, one more millimeter can turn a good sawlog into a reject.** Readings
+   `0:190 500:190 1000:100`, cut as 492 sawlog and 500 pulpwood, are paid €13.73. With 191 at 500 cm,
+   that reading is dropped as a bump, and they're paid €5.05. The chart says "the top is 145 mm, and has
+   to be 150", though you measured 191 mm just 8 cm above it.
+10. **Rows that are missing from the cuts file, or repeated, are believed.** Leave stem 104's rows out of
+    example/cuts.csv, and it goes from €1.51 lost to €52.87, and comes first. For `0:300 1000:200`, the
+    cut 492 sawlog loses €22.44, but only €6.64 if its row is there twice.
+11. **A suggested log can be thicker than its grade allows, at a bump.** With
+    `0:595 190:590 200:630 210:589 560:570`, it suggests a butt log from 0 to 554 cm for €170.63. That
+    has the reading of 630 mm in it, and the limit is 600. README.md says only that the real stem may
+    be thinner than the smoothed one.
+12. **About one suggested plan in a hundred can't be entered as your cuts.** With `0:300 990:250` and rot
+    from 494 to 496 cm, it suggests butt logs at 0 to 494 and 496 to 990 cm, with two saw cuts side by
+    side between them. An offcut of 0 cm is refused. Without one, the second log is a reject, and
+    €19.72 is lost.
