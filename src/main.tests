@@ -675,3 +675,48 @@ test "--margin takes a whole number from 0 to 15000, once" with scenarios {
     expect run.exit_code == 2 and run.stdout == "" and run.stderr.contains("--margin")
   })
 }
+
+fn no_zones(kinds: Str) -> Text {
+  "stemcuts: warning: These defects in the price list have no zones: {kinds}.\n"
+}
+
+// A sawlog of 490 to 494 cm and pulpwood of 270 to 560 cm, each with these defect limits.
+fn sawlog_and_pulpwood(sawlog_limits: Str = "", pulpwood_limits: Str = `"rot": 0`) -> Text {
+  """
+    \{"species": "pine", "name": "sawlog", "lengths_cm": [490], "overlength_cm": 4,
+      "max_defect_cm": \{{sawlog_limits}}, "prices": [\{"top_mm": 150, "eur_per_m3": [80]}]},
+    \{"species": "pine", "name": "pulpwood", "lengths_cm": [270], "overlength_cm": 290,
+      "max_defect_cm": \{{pulpwood_limits}}, "prices": [\{"top_mm": 60, "eur_per_m3": [30]}]}
+    """
+}
+
+test "a defect that's misspelled in one grade is named" with scenarios {
+  with_tool(() => {
+    write_day(["1,pine,0,230\n1,pine,500,190"], ["1,500,pulpwood"], ["1,crook,200,210"])
+    write_file("prices", "[{sawlog_and_pulpwood(`"crok": 20`, `"crook": 560`)}]")
+    expect run_command("{inputs} --table stems") == CommandResult {
+      ..stems_table(["1,pine,5.18,5.18,0.00,0.00,0.00,0.00,0.00"]),
+      stderr: no_zones("crok"),
+    }
+  })
+}
+
+test "defects without zones are named once each, and a stem that isn't shown counts"
+    with scenarios {
+  grades = sawlog_and_pulpwood(
+    `"Sweep": 20, "crook": 20`,
+    `"rot": 150, "Blue stain": 560, "sweep": 560, "crook": 560`,
+  )
+  with_tool(() => {
+    write_day(
+      ["1,pine,0,230\n1,pine,500,190", "2,pine,0,140\n2,pine,500,100"],
+      ["1,500,pulpwood", "2,500,pulpwood"],
+      ["1,crook,200,210", "2,rot,0,50"],
+    )
+    write_file("prices", "[{grades}]")
+    expect run_command("{inputs} --table stems --worst 1") == CommandResult {
+      ..stems_table(["1,pine,5.18,13.69,8.51,0.00,0.00,0.00,8.51"]),
+      stderr: no_zones("sweep, blue stain"),
+    }
+  })
+}
