@@ -48,20 +48,36 @@ fn about_species(tree: Tree, price_list: [Grade]) -> List<Text> {
   ["The price list has no grades for {tree.species}, so this stem is worth nothing."]
 }
 
-spec fn has_unknown_defect(tree: Tree, price_list: [Grade]) -> Bool {
-  any zone in tree.stem.zones {
-    every grade in price_list { not grade.max_defect_cm.has(zone.kind) }
+spec fn is_listed(kind: Text, price_list: [Grade]) -> Bool {
+  any grade in price_list { grade.max_defect_cm.has(kind) }
+}
+
+spec fn has_zone(kind: Text, trees: [Tree]) -> Bool {
+  any tree in trees {
+    any zone in tree.stem.zones { zone.kind == kind }
   }
+}
+
+spec fn is_named(name: Str, doubts: [Text]) -> Bool {
+  any doubt in doubts { doubt.contains(name) }
 }
 
 // A misspelled defect would be allowed in no log at all.
 fn about_defects(tree: Tree, price_list: [Grade]) -> List<Text> {
-  claim if has_unknown_defect(tree, price_list) { not result.is_empty() }
+  claim every zone in tree.stem.zones {
+    is_listed(zone.kind, price_list) or is_named(zone.kind, result)
+  }
 
   Set.of(tree.stem.zones.map(zone => zone.kind))
     .keys()
     .filter(kind => not price_list.any(grade => grade.max_defect_cm.has(kind)))
-    .map(kind => "The price list never mentions {kind}, so no log may have any.")
+    .map(kind => never_mentioned(kind))
+}
+
+fn never_mentioned(kind: Text) -> Text {
+  claim result.contains(kind)
+
+  "The price list never mentions {kind}, so no log may have any."
 }
 
 pub fn about(tree: Tree, price_list: [Grade]) -> List<Text> {
@@ -77,7 +93,9 @@ pub fn about(tree: Tree, price_list: [Grade]) -> List<Text> {
     any doubt in result { doubt.contains(tree.species) }
   }
 
-  claim if has_unknown_defect(tree, price_list) { not result.is_empty() }
+  claim every zone in tree.stem.zones {
+    is_listed(zone.kind, price_list) or is_named(zone.kind, result)
+  }
 
   about_readings(tree.stem) + about_species(tree, price_list) + about_defects(tree, price_list)
 }
@@ -98,6 +116,14 @@ pub fn about_price_list(price_list: [Grade], trees: [Tree]) -> Text? {
   claim every grade in price_list {
     trees.any(tree => tree.species == grade.species)
       or (result is some(text) and text.contains(grade.species))
+  }
+
+  claim if any tree in trees { not tree.stem.zones.is_empty() } {
+    every kind: Text {
+      if is_listed(kind, price_list) and not has_zone(kind, trees) {
+        result is some(text) and text.contains(kind)
+      }
+    }
   }
 
   unused = species_without_stems(price_list, trees)

@@ -720,3 +720,57 @@ test "defects without zones are named once each, and a stem that isn't shown cou
     }
   })
 }
+
+table Flaw | typed: Str   | kind: Str {
+  crook    | "crook"      | "crook"
+  shouted  | " CROOK"     | "crook"
+  slip     | "crok"       | "crok"
+  stain    | "Blue stain" | "blue stain"
+  finnish  | "MÄTÄ"       | "mätä"
+}
+
+type Flaws = List<Flaw> where it.size <= 3
+
+test "on a day with zones, a defect that's in only one of the files is named" (
+  zones: [Flaws; 2],
+  limits: [Flaws; 3],
+) with scenarios {
+  // No stem can be cut for the first two grades, but they count too.
+  var grades = List<Text>(), listed = List<Text>()
+  for n, (species, price) in [("birch", 80), ("pine", 0), ("pine", 80)] {
+    var entries = Map<Text, Text>()
+    for flaw in limits[n] {
+      entries[flaw.kind] = "\"{flaw.typed}\": {10 * n}"
+      listed.push_unique(flaw.kind)
+    }
+
+    written = "\"max_defect_cm\": \{{entries.values().join(", ")}}, \"prices\""
+    grades.push(listing(species, "grade {n}", 150, price).replace(`"prices"`, written))
+  }
+
+  var rows = List<Text>(), found = List<Text>(), warnings = ""
+  for n, flaws in zones {
+    var unknown = List<Text>()
+    for flaw in flaws {
+      rows.push("{n},{flaw.typed},0,10")
+      found.push(flaw.kind)
+      if not listed.has(flaw.kind) { unknown.push_unique(flaw.kind) }
+    }
+
+    for kind in unknown {
+      warnings.add(
+        "stemcuts: warning: stem {n}: The price list never mentions {kind}, so no log may have any.\n"
+      )
+    }
+  }
+
+  warnings.add(no_stems("birch"))
+  unused = listed.filter(kind => not found.has(kind))
+  if not found.is_empty() and not unused.is_empty() { warnings.add(no_zones(unused.join(", "))) }
+  with_tool(() => {
+    write_day(["0,pine,0,200\n0,pine,500,180", "1,pine,0,200\n1,pine,500,180"], [], rows)
+    write_file("prices", "[{grades.join(", ")}]")
+    expect run_command("{inputs} --worst 1 -o day.svg") == CommandResult { stderr: warnings }
+    expect not saved_chart().contains("no zones")
+  })
+}
