@@ -27,6 +27,8 @@
     which is `--margin` or half its overlength, rounded down, whichever is less.
 13. The margin never changes what my own logs are paid, or which of them are rejects.
 14. With a margin of 0, every answer is as it would be if there were no `--margin`.
+15. On a day with zones, a defect that's in only one of my price list and my zones is always named
+    in a warning.
 
 ## Other rules
 - Stems, species, grades, defects and column headings match in any case, and species, grades and
@@ -58,6 +60,8 @@
 - A species or a defect that the price list never mentions gets a warning.
 - The price list's species that have no stems are named once each, in its order, after the stems'
   warnings. A stem that `--worst` doesn't draw still counts.
+- Its defects that have no zones are named after that, once each, in the order of first mention.
+  Every grade counts, even one that's turned off or has no stems, and so does a zone on any stem.
 - A reject that's too thin is told the thinnest top that has a price at its length.
 - Only cuts at a log's ends count as saw cuts, so one between two offcuts counts as waste. Where
   less than a kerf is left, as at the very top, the saw takes just that.

@@ -58,6 +58,10 @@ spec fn has_zone(kind: Text, trees: [Tree]) -> Bool {
   }
 }
 
+spec fn has_zones(trees: [Tree]) -> Bool {
+  any tree in trees { not tree.stem.zones.is_empty() }
+}
+
 spec fn is_named(name: Str, doubts: [Text]) -> Bool {
   any doubt in doubts { doubt.contains(name) }
 }
@@ -111,27 +115,62 @@ fn species_without_stems(price_list: [Grade], trees: [Tree]) -> List<Text> {
   Set.of(price_list.map(grade => grade.species)).difference(felled).keys()
 }
 
-// A grade whose species is misspelled is offered to no stem, so the losses would look smaller.
-pub fn about_price_list(price_list: [Grade], trees: [Tree]) -> Text? {
-  claim every grade in price_list {
-    trees.any(tree => tree.species == grade.species)
-      or (result is some(text) and text.contains(grade.species))
+fn listed_defects(price_list: [Grade]) -> Set<Text> {
+  claim every kind: Text { result.has(kind) == is_listed(kind, price_list) }
+
+  var kinds = Set<Text>()
+  for grade in price_list { kinds.extend(grade.max_defect_cm.keys()) }
+  kinds
+}
+
+fn found_defects(trees: [Tree]) -> Set<Text> {
+  claim every kind: Text { result.has(kind) == has_zone(kind, trees) }
+
+  var kinds = Set<Text>()
+  for tree in trees { kinds.extend(tree.stem.zones.map(zone => zone.kind)) }
+  kinds
+}
+
+// A day without zones has nothing to check the spellings against.
+fn defects_without_zones(price_list: [Grade], trees: [Tree]) -> List<Text> {
+  claim every kind: Text {
+    result.has(kind)
+      == (has_zones(trees) and is_listed(kind, price_list) and not has_zone(kind, trees))
   }
 
-  claim if any tree in trees { not tree.stem.zones.is_empty() } {
+  if trees.all(tree => tree.stem.zones.is_empty()) { return [] }
+  listed_defects(price_list).difference(found_defects(trees)).keys()
+}
+
+// A grade whose species is misspelled is offered to no stem, and one whose defect is misspelled
+// allows none of the real one. Either way, the losses would look smaller.
+pub fn about_price_list(price_list: [Grade], trees: [Tree]) -> List<Text> {
+  claim every grade in price_list {
+    trees.any(tree => tree.species == grade.species) or is_named(grade.species, result)
+  }
+
+  claim if has_zones(trees) {
     every kind: Text {
-      if is_listed(kind, price_list) and not has_zone(kind, trees) {
-        result is some(text) and text.contains(kind)
-      }
+      if is_listed(kind, price_list) and not has_zone(kind, trees) { is_named(kind, result) }
     }
   }
 
-  unused = species_without_stems(price_list, trees)
-  if unused.is_empty() { return none }
+  naming("These species in the price list have no stems", species_without_stems(price_list, trees))
+    + naming(
+      "These defects in the price list have no zones",
+      defects_without_zones(price_list, trees),
+    )
+}
 
-  doubt = "These species in the price list have no stems: {unused.join(", ")}."
-  prove every at, species in unused { doubt.contains(species) } by { lists_each(unused, ", ", at) }
-  doubt
+// One doubt that lists all the names, if there are any.
+fn naming(opening: Str, names: [Text]) -> List<Text> {
+  claim every name in names { is_named(name, result) }
+
+  if names.is_empty() { return [] }
+
+  doubt = "{opening}: {names.join(", ")}."
+  prove every at, name in names { doubt.contains(name) } by { lists_each(names, ", ", at) }
+  [doubt]
 }
 
 proof fn lists_each(names: [[u8]], separator: [u8], at: Int) {

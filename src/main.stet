@@ -173,7 +173,7 @@ fn run(options: Options) {
     for doubt in doubts.about(tree, grades) { warn("stem {tree.name}: {doubt}") }
   }
 
-  if doubts.about_price_list(grades, trees) is some(doubt) { warn(doubt) }
+  for doubt in doubts.about_price_list(grades, trees) { warn(doubt) }
 
   reviews = review.review_day(trees, options.margin)
   tallies = tally.by_species(reviews, trees)

@@ -29,15 +29,22 @@ fn no_stems(species: Str) -> Text {
   "stemcuts: warning: These species in the price list have no stems: {species}.\n"
 }
 
-// The example's price list has three species, and the one stem here is a birch.
+fn no_zones(kinds: Str) -> Text {
+  "stemcuts: warning: These defects in the price list have no zones: {kinds}.\n"
+}
+
+// The example's price list has three species and three defects, and the one stem here is a birch
+// with a crook.
 const only_birch = no_stems("pine, spruce")
+const only_crook = no_zones("dry branches, rot")
+const usual_warnings = only_birch + only_crook
 
 test "the chart is printed, or saved" with scenarios {
   with_tool(() => {
     printed = run_command(inputs)
-    expect printed.exit_code == 0 and printed.stderr == only_birch
+    expect printed.exit_code == 0 and printed.stderr == usual_warnings
     expect printed.stdout.starts_with("<svg ") and printed.stdout.contains("1. Stem 1, birch")
-    expect run_command("{inputs} -o day.svg") == CommandResult { stderr: only_birch }
+    expect run_command("{inputs} -o day.svg") == CommandResult { stderr: usual_warnings }
     expect read_file("day.svg") == printed.stdout
   })
 }
@@ -93,7 +100,7 @@ test "a missing file or folder is reported" with scenarios {
       == refused(2, `"x": no such file or folder`)
     lost = refused(3, `couldn't write the chart: "x/day.svg": no such file or folder`)
     expect run_command("{inputs} -o x/day.svg")
-      == CommandResult { ..lost, stderr: only_birch + lost.stderr }
+      == CommandResult { ..lost, stderr: usual_warnings + lost.stderr }
   })
 }
 
@@ -119,7 +126,9 @@ test "a doubt is printed as a warning, and written in the chart" with scenarios 
   with_tool(() => {
     write_file("defects", defects.replace("crook", "crok"))
     run = run_command(inputs)
-    expect run.exit_code == 0 and run.stderr == "stemcuts: warning: stem 1: {doubt}\n{only_birch}"
+    expect run.exit_code == 0
+      and run.stderr
+        == "stemcuts: warning: stem 1: {doubt}\n{only_birch}" + no_zones("crook, dry branches, rot")
     expect run.stdout.contains(">{doubt}<")
   })
 }
@@ -132,7 +141,8 @@ test "a misspelled species gets a warning, even if no log was cut from it" with 
     write_file("cuts", "stem,length_cm,grade\n{pieces}")
     run = run_command(inputs)
     expect run.exit_code == 0
-      and run.stderr == "stemcuts: warning: stem 1: {doubt}\n{no_stems("pine, spruce, birch")}"
+      and run.stderr
+        == "stemcuts: warning: stem 1: {doubt}\n{no_stems("pine, spruce, birch")}{only_crook}"
     expect run.stdout.contains(">{doubt}<")
   })
 }
@@ -446,11 +456,11 @@ test "a table has the chart's warnings and exit codes" with scenarios {
   command = "{inputs} --table {each("stems", "logs")}"
   with_tool(() => {
     printed = run_command(command)
-    expect printed.exit_code == 0 and printed.stderr == only_birch
+    expect printed.exit_code == 0 and printed.stderr == usual_warnings
 
     lost = refused(3, `couldn't write the table: "x/day.csv": no such file or folder`)
     expect run_command("{command} -o x/day.csv")
-      == CommandResult { ..lost, stderr: only_birch + lost.stderr }
+      == CommandResult { ..lost, stderr: usual_warnings + lost.stderr }
 
     write_file("prices", "[]")
     expect run_command(command) == refused(1, "prices: there are no grades")
@@ -674,10 +684,6 @@ test "--margin takes a whole number from 0 to 15000, once" with scenarios {
     run = run_command("{inputs} --margin {value}".trim())
     expect run.exit_code == 2 and run.stdout == "" and run.stderr.contains("--margin")
   })
-}
-
-fn no_zones(kinds: Str) -> Text {
-  "stemcuts: warning: These defects in the price list have no zones: {kinds}.\n"
 }
 
 // A sawlog of 490 to 494 cm and pulpwood of 270 to 560 cm, each with these defect limits.
