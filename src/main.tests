@@ -780,3 +780,38 @@ test "on a day with zones, a defect that's in only one of the files is named" (
     expect not saved_chart().contains("no zones")
   })
 }
+
+test "a log of hers may stay while the rest is cut anew with the margin" with scenarios {
+  with_tool(() => {
+    write_day(
+      [
+        "1,pine,0,300\n1,pine,1100,300", "2,pine,0,230\n2,pine,500,190",
+        "3,pine,0,300\n3,pine,1000,200",
+      ],
+      [
+        "1,490,sawlog\n1,8,waste\n1,300,pulpwood\n1,290,pulpwood", "2,494,pulpwood",
+        "3,494,sawlog\n3,300,pulpwood",
+      ],
+      ["1,rot,490,500"],
+    )
+    write_file("prices", "[{sawlog_and_pulpwood()}]")
+    expect run_command("{inputs} --margin 2 --table stems") == stems_table([
+      "1,pine,40.20,55.52,15.32,0.00,0.00,0.00,15.32",
+      "3,pine,27.42,39.28,11.86,0.00,0.00,0.00,11.86", "2,pine,5.13,13.69,8.56,8.56,0.00,0.00,0.00",
+    ])
+  })
+}
+
+test "a reject may stay without the margin, as the dearest grade that it meets" with scenarios {
+  with_tool(() => {
+    write_day(
+      ["1,pine,0,230\n1,pine,490,190", "2,pine,0,230\n2,pine,1100,170"],
+      ["1,490,butt log", "2,490,butt log\n2,8,waste\n2,500,butt log"],
+      ["2,rot,490,500"],
+    )
+    write_file("prices", "[{listing("pine", "butt log", 240, 104)}, {sawlog_and_pulpwood()}]")
+    expect run_command("{inputs} --margin 2 --table stems") == stems_table([
+      "2,pine,9.59,25.44,15.85,0.00,0.00,15.85,0.00", "1,pine,5.08,13.55,8.47,0.00,0.00,8.47,0.00",
+    ])
+  })
+}
