@@ -1,3 +1,5 @@
+import arrays
+import random
 import ./helpers { pulp, sawlog, stem_of }
 import ./small_world { Small, SmallGrade, SmallStem, most_by_trying_all, small_stem }
 import ./tree { PieceLength }
@@ -50,6 +52,7 @@ fn most_around(
   grades: [SmallGrade],
   kerf: Int,
   margin: Int,
+  own: [(Int, Int)] = [],
 ) -> Int {
   List
     .filled_by(rot.size, cm => Int(cm))
@@ -57,16 +60,16 @@ fn most_around(
     .filter(free => not free.is_empty())
     .sum(free => {
       (from, to) = (free[0], free[0] + free.size)
-      most_by_trying_all(diameters[from..to + 1], rot[from..to], grades, kerf, margin)
+      most_by_trying_all(diameters[from..to + 1], rot[from..to], grades, kerf, margin, own, from)
     })
 }
 
 // Each piece's length less one, and the grade that it's cut for. A 3 stands for waste.
 type Pieces = List<(Small, Small)> where it.size <= 5
 
-test "the causes agree with taking the steps by trying every plan" (
+fn check_steps(
   slices: SmallStem,
-  grades: [SmallGrade; 3],
+  grades: [SmallGrade],
   pieces: Pieces,
   kerf: Small,
   margin: Small,
@@ -99,17 +102,14 @@ test "the causes agree with taking the steps by trying every plan" (
   }
 
   anew = most_by_trying_all(diameters, rot, grades, kerf, margin)
-  var steps = [
+  steps = [
     for_valid + for_rejects,
     as_dearest + for_rejects,
     as_dearest + for_rejects + most_around(all, diameters, rot, grades, kerf, margin),
-    as_dearest + most_around(valid, diameters, rot, grades, kerf, margin),
-    anew,
+    as_dearest + most_around(valid, diameters, rot, grades, kerf, margin, own: all),
+    most_by_trying_all(diameters, rot, grades, kerf, margin, own: all),
   ]
 
-  // Only a margin can make a step lose money, and then it's skipped.
-  expect margin > 0 or steps.is_sorted()
-  for at in 3..5 { steps[at] = max(steps[at], steps[at - 1]) }
   expect steps.is_sorted()
 
   improved = improve(felled, margin)
@@ -123,4 +123,31 @@ test "the causes agree with taking the steps by trying every plan" (
 
   expect causes_of(felled, margin)
     == (steps[1] - steps[0], steps[2] - steps[1], steps[3] - steps[2], steps[4] - steps[3])
+}
+
+test "the causes agree with taking the steps by trying every plan" (
+  slices: SmallStem,
+  grades: [SmallGrade; 3],
+  pieces: Pieces,
+  kerf: Small,
+  margin: Small,
+) {
+  check_steps(slices, grades, pieces, kerf, margin)
+}
+
+// A mix needs a long stem, a margin and logs that sell, which seldom all come up by chance.
+test "the causes agree on stems where her logs often lack the margin" (seed: u64) {
+  var rng = random.new(seed)
+  slices = List.filled_by(9, _ => (Small(rng.below(2)), rng.below(5) == 0))
+  grades = List.filled_by(3, _ => SmallGrade {
+    shortest: rng.below(3),
+    overlength: 2 + rng.below(3),
+    top: rng.below(4),
+    thickest: rng.below(2),
+    rot: rng.below(2),
+    prices: arrays.map([0; 4], _ => Small(rng.below(4))),
+  })
+
+  pieces = List.filled_by(4, _ => (Small(rng.below(4)), Small(rng.below(4))))
+  check_steps(slices, grades, pieces, kerf: rng.below(2), margin: 1 + rng.below(2))
 }

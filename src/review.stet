@@ -22,9 +22,10 @@ pub type Review {
   // Following the advice never costs the operator money.
   claim @loss == worth(@suggested) - worth(@tree.logs) and @loss >= 0
   claim @causes.is_split_of(@loss)
+  // No mix of her own logs, sold as any grade that they meet, and new ones is worth more.
   claim every rival: List<Log> {
     if is_possible(rival, @tree.stem, @tree.grades, @tree.kerf)
-        and is_allowed(rival, [], @tree.grades, @margin) {
+        and can_be_hit(rival, @tree, @margin) {
       worth(rival) <= worth(@suggested)
     }
   }

@@ -71,24 +71,28 @@ pub fn SmallGrade.can_hit(self, length: Int, margin: Int) -> Bool {
   })
 }
 
+// A log at one of her `own` places needs no margin. `from` is where this wood is in her stem.
 pub fn most_by_trying_all(
   diameters: [Int],
   rot: [Bool],
   grades: [SmallGrade],
   kerf: Int,
   margin: Int,
+  own: [(Int, Int)] = [],
+  from: Int = 0,
 ) -> Int {
   if rot.is_empty() { return 0 }
-  var most = most_by_trying_all(diameters[1..], rot[1..], grades, kerf, margin)
+  var most = most_by_trying_all(diameters[1..], rot[1..], grades, kerf, margin, own, from + 1)
   for length in 1..=rot.size {
     cents = grades
-        .filter(grade => grade.can_hit(length, margin))
+        .filter(grade => grade.can_hit(length, margin) or own.has((from, from + length)))
         .filter_map(grade => grade.pays(diameters[..length + 1], rot[..length]))
         .max()
       else continue
     next = min(length + kerf, rot.size)
-    most =
-      max(most, cents + most_by_trying_all(diameters[next..], rot[next..], grades, kerf, margin))
+    above =
+      most_by_trying_all(diameters[next..], rot[next..], grades, kerf, margin, own, from + next)
+    most = max(most, cents + above)
   }
 
   most
