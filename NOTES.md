@@ -1,18 +1,13 @@
 # Notes
 
 ## Open questions
-- **What's suggested when my own logs beat every plan that has the margin?** A sawlog that I cut at
-  494 cm is paid more than the 492 that a margin of 2 allows, so cutting anew can lose money, against
-  rules 3 and 10. For now those rules win, on just those stems: a step of the causes that would lose
-  money is skipped, and its cause is 0. If that's the last step, the suggestion is the plan from the
-  steps before it. It then has logs of mine, as I cut them, which may be at the very end of a window.
-  Other mixes of my logs and new ones aren't searched.
+None.
 
 ## Rules that must always hold
 1. Logs, saw cuts and waste add up to the stem's length in whole centimeters.
 2. Every suggested log meets its grade's length, diameter and defect limits.
-3. The suggested plan is never worth less than my own valid cuts, or than any other valid plan whose
-   lengths have the margin.
+3. The suggested plan is never worth less than my own valid cuts, or than any valid mix of my own
+   logs and new logs that have the margin.
 4. A branch bump never makes a log look thicker: the smoothed stem never widens toward its top,
    and is never thicker than what was measured.
 5. The stems on which I lost most come first, and none is left out unless I ask.
@@ -24,7 +19,8 @@
 10. No cause is ever negative, and a stem's four causes add up to its loss, to the cent.
 11. Over the whole day, the chart and both tables agree on what each plan is worth.
 12. No length that the program chooses is nearer to an end of its window than its grade's margin,
-    which is `--margin` or half its overlength, rounded down, whichever is less.
+    which is `--margin` or half its overlength, rounded down, whichever is less. A log that stays
+    where I cut it isn't chosen.
 13. The margin never changes what my own logs are paid, or which of them are rejects.
 14. With a margin of 0, every answer is as it would be if there were no `--margin`.
 15. On a day with zones, a defect that's in only one of my price list and my zones is always named
@@ -67,6 +63,8 @@
   less than a kerf is left, as at the very top, the saw takes just that.
 - If the actual plan is as good as any, and all its logs are worth something, it's the suggestion,
   with or without the margin. A suggestion that keeps logs of mine leaves out any worthless ones.
+- Any other tie in step 3 or 4 of the causes goes to a plan in which all the wood that's cut anew has
+  the margin, and then to the plan of the step before.
 - Equal losses keep the order of the stems file.
 - All panels have the same length scale, and each has its own diameter scale.
 - The day's loss by cause shows all four causes, even those that are 0.

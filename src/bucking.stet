@@ -22,31 +22,25 @@ pub spec fn has_margin(log: Log, grades: [Grade], margin: Int) -> Bool {
   log.grade < grades.size and grades[log.grade].has_margin(log.end - log.start, margin)
 }
 
-// Each log that's worth something has the margin, unless it's one of the `kept` ones.
-pub spec fn is_allowed(logs: [Log], kept: [Log], grades: [Grade], margin: Int) -> Bool {
+// One of the `own` logs lies just where this one does, and brings at least as much.
+pub spec fn is_matched(log: Log, own: [Log]) -> Bool {
+  any other in own {
+    other.start == log.start and other.end == log.end and other.cents >= log.cents
+  }
+}
+
+// Each log that's worth something has the margin, unless it's one of the operator's `own`.
+pub spec fn is_allowed(logs: [Log], own: [Log], grades: [Grade], margin: Int) -> Bool {
   every log in logs {
-    log.cents == 0 or kept.has(log) or has_margin(log, grades, margin)
+    log.cents == 0 or is_matched(log, own) or has_margin(log, grades, margin)
   }
 }
 
 pub spec fn worth(logs: [Log]) -> Int { logs.sum(log => log.cents) }
 
-// Returns the most valuable plan whose logs have the margin, with their ends at any whole
-// centimeter.
-pub fn best_plan(stem: Stem, grades: [Grade], kerf: Cm, margin: Cm) -> List<Log> {
-  claim fits(result, stem.length, kerf)
-  claim every log in result {
-    is_sold(log, stem, grades) and has_margin(log, grades, margin)
-  }
-
-  claim every log in result { grades[log.grade].accepts(stem, log.start, log.end) }
-  claim every rival: List<Log> {
-    if is_possible(rival, stem, grades, kerf) and is_allowed(rival, [], grades, margin) {
-      worth(rival) <= worth(result)
-    }
-  }
-
-  best_within(0, stem.length, stem, grades, kerf, margin)
+// The search may put this log in a plan.
+pub spec fn may_choose(log: Log, own: [Log], stem: Stem, grades: [Grade], margin: Int) -> Bool {
+  is_sold(log, stem, grades) and (has_margin(log, grades, margin) or own.has(log))
 }
 
 pub spec fn keeps(logs: [Log], kept: [Log]) -> Bool {
@@ -54,21 +48,24 @@ pub spec fn keeps(logs: [Log], kept: [Log]) -> Bool {
 }
 
 // Returns the most valuable plan that has the `kept` logs. The others are cut from the wood around
-// those, a whole saw cut clear of them, and have the margin.
+// those, a whole saw cut clear of them. Each is one of the operator's `own`, or else has the
+// margin, with its ends at any whole centimeter.
 pub fn best_plan_keeping(
   kept: [Log],
+  own: [Log],
   stem: Stem,
   grades: [Grade],
   kerf: Cm,
   margin: Cm,
 ) -> List<Log> {
-  proved require is_possible(kept, stem, grades, kerf)
+  proved require is_possible(kept, stem, grades, kerf) and is_possible(own, stem, grades, kerf)
+  proved require is_allowed(kept, own, grades, margin)
   claim is_possible(result, stem, grades, kerf) and keeps(result, kept)
-  claim every log in result { kept.has(log) or has_margin(log, grades, margin) }
+  claim every log in result { kept.has(log) or may_choose(log, own, stem, grades, margin) }
   claim every rival: List<Log> {
     if is_possible(rival, stem, grades, kerf)
         and keeps(rival, kept)
-        and is_allowed(rival, kept, grades, margin) {
+        and is_allowed(rival, own, grades, margin) {
       worth(rival) <= worth(result)
     }
   }
@@ -78,30 +75,33 @@ pub fn best_plan_keeping(
     invariant from == above(kept[..at], kerf) and from == above(logs, kerf)
     invariant is_possible(logs, stem, grades, kerf)
     invariant keeps(logs, kept[..at])
-    invariant every each in logs { kept.has(each) or has_margin(each, grades, margin) }
+    invariant every each in logs {
+      kept.has(each) or may_choose(each, own, stem, grades, margin)
+    }
 
     // The plan is finished up to the last kept log so far, and no other is worth more up to there.
-    invariant is_most(worth(logs), kept[..at], 0, from - kerf, stem, grades, kerf, margin)
+    invariant is_most(worth(logs), kept[..at], 0, from - kerf, own, stem, grades, kerf, margin)
 
-    in_gap = best_within(from, log.start - kerf, stem, grades, kerf, margin)
+    in_gap = best_within(from, log.start - kerf, own, stem, grades, kerf, margin)
     proof adds_gap(
       worth(logs),
       worth(in_gap),
       kept[..at],
       log.start - kerf,
+      own,
       stem,
       grades,
       kerf,
       margin,
     )
-    proof adds_log(worth(logs) + worth(in_gap), kept, at, stem, grades, kerf, margin)
+    proof adds_log(worth(logs) + worth(in_gap), kept, at, own, stem, grades, kerf, margin)
     logs.append(in_gap)
     logs.push(log)
     from = log.end + kerf
   }
 
-  in_top = best_within(from, stem.length, stem, grades, kerf, margin)
-  proof adds_gap(worth(logs), worth(in_top), kept, stem.length, stem, grades, kerf, margin)
+  in_top = best_within(from, stem.length, own, stem, grades, kerf, margin)
+  proof adds_gap(worth(logs), worth(in_top), kept, stem.length, own, stem, grades, kerf, margin)
   logs + in_top
 }
 
@@ -110,16 +110,23 @@ spec fn lies_within(logs: [Log], from: Int, to: Int) -> Bool {
 }
 
 // Returns the most valuable logs that the stretch from..to can give, which may be empty.
-fn best_within(from: Int, to: Int, stem: Stem, grades: [Grade], kerf: Cm, margin: Cm) -> List<Log> {
+fn best_within(
+  from: Int,
+  to: Int,
+  own: [Log],
+  stem: Stem,
+  grades: [Grade],
+  kerf: Cm,
+  margin: Cm,
+) -> List<Log> {
   require 0 <= from and to <= stem.length
+  proved require is_possible(own, stem, grades, kerf)
   claim fits(result, stem.length, kerf) and lies_within(result, from, to)
-  claim every log in result {
-    is_sold(log, stem, grades) and has_margin(log, grades, margin)
-  }
+  claim every log in result { may_choose(log, own, stem, grades, margin) }
 
   claim every rival: List<Log> {
     if is_possible(rival, stem, grades, kerf)
-        and is_allowed(rival, [], grades, margin)
+        and is_allowed(rival, own, grades, margin)
         and lies_within(rival, from, to) {
       worth(rival) <= worth(result)
     }
@@ -127,7 +134,7 @@ fn best_within(from: Int, to: Int, stem: Stem, grades: [Grade], kerf: Cm, margin
 
   if from >= to { return [] }
 
-  table = fill_table(from, to, stem, grades, kerf, margin)
+  table = fill_table(from, to, own, stem, grades, kerf, margin)
   var logs = List<Log>(), at = from
   while at < to {
     invariant from <= at <= to + kerf and worth(logs) + table.best[at] == table.best[from]
@@ -143,12 +150,12 @@ fn best_within(from: Int, to: Int, stem: Stem, grades: [Grade], kerf: Cm, margin
 
   prove every rival: List<Log> {
     if is_possible(rival, stem, grades, kerf)
-        and is_allowed(rival, [], grades, margin)
+        and is_allowed(rival, own, grades, margin)
         and lies_within(rival, from, to) {
       worth(rival) <= table.best[from]
     }
   } by {
-    none_beats_table(table, rival, from, stem, grades, kerf, margin)
+    none_beats_table(table, rival, from, own, stem, grades, kerf, margin)
   }
 
   logs
@@ -162,6 +169,7 @@ data Table { to: Cm, best: List<Int>, first_log: List<Log?> }
 spec fn Table.is_reached_at(
   self,
   at: Int,
+  own: [Log],
   stem: Stem,
   grades: [Grade],
   kerf: Int,
@@ -171,8 +179,7 @@ spec fn Table.is_reached_at(
   log = @first_log[at] else return @best[at] == @best[at + 1]
   log.start == at
     and log.end <= @to
-    and is_sold(log, stem, grades)
-    and has_margin(log, grades, margin)
+    and may_choose(log, own, stem, grades, margin)
     and @best[at] == log.cents + @best[log.end + kerf]
 }
 
@@ -199,9 +206,19 @@ spec fn none_beats(
   }
 }
 
+// Nor does one of the `own` logs.
+spec fn no_own_beats(total: Int, own: [Log], start: Int, to: Int, best: [Int], kerf: Int) -> Bool {
+  kerf >= 0 and best.size > to + kerf and every log in own {
+    if log.start == start and log.end <= to and log.cents > 0 {
+      log.cents + best[log.end + kerf] <= total
+    }
+  }
+}
+
 spec fn Table.is_unbeaten(
   self,
   from: Int,
+  own: [Log],
   stem: Stem,
   grades: [Grade],
   kerf: Int,
@@ -212,17 +229,27 @@ spec fn Table.is_unbeaten(
     and @has_size(kerf)
     and (every at in @to..@best.size { @best[at] == 0 })
     and (every at in from..@to { @best[at] >= @best[at + 1] })
-    and every at in from..@to {
+    and (every at in from..@to {
       every grade in grades {
         none_beats(@best[at], grade, at, @to, @best, stem, kerf, margin)
       }
-    }
+    })
+    and every at in from..@to { no_own_beats(@best[at], own, at, @to, @best, kerf) }
 }
 
-fn fill_table(from: Cm, to: Cm, stem: Stem, grades: [Grade], kerf: Cm, margin: Cm) -> Table {
+fn fill_table(
+  from: Cm,
+  to: Cm,
+  own: [Log],
+  stem: Stem,
+  grades: [Grade],
+  kerf: Cm,
+  margin: Cm,
+) -> Table {
   require from <= to <= stem.length
-  claim result.to == to and result.is_unbeaten(from, stem, grades, kerf, margin)
-  claim every at in from..to { result.is_reached_at(at, stem, grades, kerf, margin) }
+  proved require is_possible(own, stem, grades, kerf)
+  claim result.to == to and result.is_unbeaten(from, own, stem, grades, kerf, margin)
+  claim every at in from..to { result.is_reached_at(at, own, stem, grades, kerf, margin) }
 
   var table = Table {
     to,
@@ -232,10 +259,11 @@ fn fill_table(from: Cm, to: Cm, stem: Stem, grades: [Grade], kerf: Cm, margin: C
 
   for start in reverse from..to {
     // The table is finished above this point: no plan beats its totals, and some plan reaches each.
-    invariant table.is_unbeaten(start, stem, grades, kerf, margin)
-    invariant every at in start..to { table.is_reached_at(at, stem, grades, kerf, margin) }
+    invariant table.is_unbeaten(start, own, stem, grades, kerf, margin)
+    invariant every at in start..to { table.is_reached_at(at, own, stem, grades, kerf, margin) }
 
-    choice = best_choice(start, to, table.best, stem, grades, kerf, margin)
+    anew = best_choice(start, to, table.best, stem, grades, kerf, margin)
+    choice = or_own(anew, start, to, table.best, own, kerf)
     table.best[start] = choice.total
     table.first_log[start] = choice.log
   }
@@ -335,20 +363,43 @@ fn best_choice(
   choice
 }
 
+// The operator's own log at `start` is chosen instead if it brings more, but not in a tie.
+fn or_own(anew: Choice, start: Cm, to: Cm, best: [Int], own: [Log], kerf: Cm) -> Choice {
+  require best.size > to + kerf
+  claim result.total >= anew.total and no_own_beats(result.total, own, start, to, best, kerf)
+  claim result == anew
+    or (result.log is some(log)
+      and own.has(log)
+      and log.start == start
+      and log.end <= to
+      and log.cents > 0
+      and result.total == log.cents + best[log.end + kerf])
+
+  var choice = anew
+  for log in own {
+    if log.start != start or log.end > to or log.cents <= 0 { continue }
+    total = log.cents + best[log.end + kerf]
+    if total > choice.total { choice = Choice { log, total } }
+  }
+
+  choice
+}
+
 // A plan for the stretch above `from` begins with waste or with a log, and the table has tried
 // both.
 proof fn none_beats_table(
   table: Table,
   rival: [Log],
   from: Int,
+  own: [Log],
   stem: Stem,
   grades: [Grade],
   kerf: Int,
   margin: Int,
 ) {
-  require table.is_unbeaten(from, stem, grades, kerf, margin) and 0 <= from <= table.to + kerf
+  require table.is_unbeaten(from, own, stem, grades, kerf, margin) and 0 <= from <= table.to + kerf
   claim if is_possible(rival, stem, grades, kerf)
-      and is_allowed(rival, [], grades, margin)
+      and is_allowed(rival, own, grades, margin)
       and lies_within(rival, from, table.to) {
     worth(rival) <= table.best[from]
   }
@@ -358,11 +409,11 @@ proof fn none_beats_table(
   }
 
   if is_possible(rival, stem, grades, kerf)
-      and is_allowed(rival, [], grades, margin)
+      and is_allowed(rival, own, grades, margin)
       and lies_within(rival, from, table.to)
       and rival.size > 0 {
     log = rival[0]
-    none_beats_table(table, rival[1..], log.end + kerf, stem, grades, kerf, margin)
+    none_beats_table(table, rival[1..], log.end + kerf, own, stem, grades, kerf, margin)
 
     // The rest of the rival is worth at most the table's total there, and its first log was tried.
     prove log.cents + table.best[log.end + kerf] <= table.best[log.start]

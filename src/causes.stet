@@ -1,7 +1,5 @@
 // Splits a stem's loss into its causes, by improving the operator's cuts a step at a time.
-import ./bucking {
-  best_plan, best_plan_keeping, has_margin, is_allowed, is_possible, is_sold, keeps, worth,
-}
+import ./bucking { best_plan_keeping, has_margin, is_allowed, is_possible, is_sold, keeps, worth }
 import ./grade { Grade }
 import ./plan { Log, fits }
 import ./profile { Cm }
@@ -31,28 +29,31 @@ pub spec fn Causes.is_split_of(self, loss: Int) -> Bool {
     and @grade + @waste + @rejects + @lengths == loss
 }
 
-// Each log has the margin, or else is just where the operator cut one.
-pub spec fn can_be_hit(logs: [Log], tree: Tree, margin: Int) -> Bool {
-  every log in logs {
-    has_margin(log, tree.grades, margin)
-      or any own in tree.logs { own.start == log.start and own.end == log.end }
-  }
+// The log has the margin, or else is just where the operator cut one.
+pub spec fn can_be_hit(log: Log, tree: Tree, margin: Int) -> Bool {
+  has_margin(log, tree.grades, margin)
+    or any own in tree.logs { own.start == log.start and own.end == log.end }
+}
+
+// A valid mix of her logs, each sold as any grade that it meets, and new ones that have the margin.
+pub spec fn is_mix(logs: [Log], tree: Tree, margin: Int) -> Bool {
+  is_possible(logs, tree.stem, tree.grades, tree.kerf)
+    and every log in logs { log.cents == 0 or can_be_hit(log, tree, margin) }
 }
 
 // The plan that the steps end with, and what each of them added.
 pub data Improved { logs: List<Log>, causes: Causes }
 
-// Her own logs needn't have the margin, so cutting them anew can lose money. Such a step is
-// skipped.
+// Her own logs may stay wherever wood is cut anew, so no step can lose money.
 pub fn improve(tree: Tree, margin: Cm) -> Improved {
-  claim fits(result.logs, tree.stem.length, tree.kerf) and can_be_hit(result.logs, tree, margin)
-  claim every log in result.logs { is_sold(log, tree.stem, tree.grades) }
+  claim fits(result.logs, tree.stem.length, tree.kerf)
+  claim every log in result.logs {
+    is_sold(log, tree.stem, tree.grades) and can_be_hit(log, tree, margin)
+  }
+
   claim result.causes.is_split_of(worth(result.logs) - worth(tree.logs))
   claim every rival: List<Log> {
-    if is_possible(rival, tree.stem, tree.grades, tree.kerf)
-        and is_allowed(rival, [], tree.grades, margin) {
-      worth(rival) <= worth(result.logs)
-    }
+    if is_mix(rival, tree, margin) { worth(rival) <= worth(result.logs) }
   }
 
   // A length of hers that lacks the margin stays only if no plan that has it is worth as much.
@@ -65,8 +66,9 @@ pub fn improve(tree: Tree, margin: Cm) -> Improved {
     }
 
   // The causes' searches have the margin too, even where their logs aren't suggested.
-  claim before best_plan_keeping(_, _, _, _, used) { used == margin }
+  claim before best_plan_keeping(_, _, _, _, _, used) { used == margin }
 
+  own = own_logs(tree)
   var regraded = List<Log>(), valid = List<Log>()
   for at, log in tree.logs {
     invariant regraded.size == at and worth(regraded) >= worth(tree.logs[..at])
@@ -75,27 +77,25 @@ pub fn improve(tree: Tree, margin: Cm) -> Improved {
     }
 
     invariant keeps(regraded, valid)
-    invariant can_be_hit(regraded, tree, margin)
+    invariant every each in regraded { can_be_hit(each, tree, margin) }
     invariant valid.is_empty() or (at > 0 and valid[valid.size - 1].end <= tree.logs[at - 1].end)
 
     if tree.rejects.any(reject => reject.log == at) {
       regraded.push(log)
     } else {
-      dearest = as_dearest(log, tree.stem, tree.grades)
-      regraded.push(dearest)
-      valid.push(dearest)
+      regraded.push(own[at])
+      valid.push(own[at])
     }
   }
 
-  filled = best_plan_keeping(regraded, tree.stem, tree.grades, tree.kerf, margin)
+  filled = best_plan_keeping(regraded, own, tree.stem, tree.grades, tree.kerf, margin)
   recut = if tree.rejects.is_empty() {
     copy filled  // The same logs stay, so the search needn't be repeated.
   } else {
-    unless_worse(best_plan_keeping(valid, tree.stem, tree.grades, tree.kerf, margin), filled)
+    cut_anew(valid, filled, tree, margin)
   }
 
-  anew = best_plan(tree.stem, tree.grades, tree.kerf, margin)
-  logs = unless_worse(anew, without_worthless(recut, tree))
+  logs = cut_anew([], without_worthless(recut, tree), tree, margin)
   causes = Causes {
     grade: plan.value(regraded) - plan.value(tree.logs),
     waste: plan.value(filled) - plan.value(regraded),
@@ -106,8 +106,56 @@ pub fn improve(tree: Tree, margin: Cm) -> Improved {
   Improved { logs, causes }
 }
 
-fn unless_worse(take next: List<Log>, before: [Log]) -> List<Log> {
-  if plan.value(next) < plan.value(before) { copy before } else { next }
+// Returns the most valuable mix of her logs and new ones around the `kept` logs. A tie goes to a
+// plan whose other logs all have the margin, and then to `before`, the last step's plan.
+fn cut_anew(kept: [Log], before: [Log], tree: Tree, margin: Cm) -> List<Log> {
+  proved require is_possible(kept, tree.stem, tree.grades, tree.kerf)
+  proved require is_mix(before, tree, margin) and keeps(before, kept)
+  claim is_mix(result, tree, margin) and keeps(result, kept) and worth(result) >= worth(before)
+  claim every log in result {
+    before.has(log) or (is_sold(log, tree.stem, tree.grades) and can_be_hit(log, tree, margin))
+  }
+
+  claim every rival: List<Log> {
+    if is_mix(rival, tree, margin) and keeps(rival, kept) { worth(rival) <= worth(result) }
+  }
+
+  claim (every log in result { kept.has(log) or has_margin(log, tree.grades, margin) })
+    or every rival: List<Log> {
+      if is_possible(rival, tree.stem, tree.grades, tree.kerf)
+          and keeps(rival, kept)
+          and is_allowed(rival, kept, tree.grades, margin) {
+        worth(rival) < worth(result)
+      }
+    }
+
+  mixed = best_plan_keeping(kept, own_logs(tree), tree.stem, tree.grades, tree.kerf, margin)
+  is_all_new =
+    mixed.all(log => kept.has(log) or tree.grades[log.grade].can_hit(log.end - log.start, margin))
+  if is_all_new { return mixed }
+
+  all_new = best_plan_keeping(kept, kept, tree.stem, tree.grades, tree.kerf, margin)
+  unless_worse(all_new, unless_worse(before, mixed))
+}
+
+fn unless_worse(take preferred: List<Log>, take other: List<Log>) -> List<Log> {
+  if plan.value(preferred) < plan.value(other) { other } else { preferred }
+}
+
+// Each of her logs, even a reject, as the dearest grade that it meets.
+fn own_logs(tree: Tree) -> List<Log> {
+  claim result.size == tree.logs.size and is_possible(result, tree.stem, tree.grades, tree.kerf)
+  claim every at, log in tree.logs {
+    result[at].start == log.start and result[at].end == log.end and result[at].cents >= log.cents
+  }
+
+  claim every log in result {
+    every grade in tree.grades {
+      if grade.offer(tree.stem, log.start, log.end) is some(cents) { cents <= log.cents }
+    }
+  }
+
+  tree.logs.map(log => as_dearest(log, tree.stem, tree.grades))
 }
 
 // A reject that meets no grade is never suggested.

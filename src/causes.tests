@@ -30,7 +30,7 @@ test causes_on_cylinder {
   [(505, as_sawlog), (400, as_sawlog)] => (0, 0, 0, 1015 - 1005)
 }
 
-test "a step cuts with the margin, and is skipped if that would lose money" {
+test "a step cuts with the margin, or leaves her logs if those bring more" {
   // Sawlogs of 403, 502 and 503 cm bring 1012, 1419 and 1422 cents.
   expect causes_on_cylinder([], 2) == (0, 1422 + 1012, 0, 0)
   expect causes_on_cylinder([(502, as_sawlog), (399, as_sawlog)], 2) == (0, 0, 1012 - 376, 3)
@@ -119,6 +119,11 @@ fn check_steps(
     expect grade.pays(diameters[log.start..log.end + 1], rot[log.start..log.end]) == log.cents
     expect grade.can_hit(log.end - log.start, margin)
       or (all.has((log.start, log.end)) and steps[4] > anew)
+  }
+
+  // If the last step adds nothing, her valid logs only give way to a plan that has the margin.
+  if steps[4] == steps[3] and steps[4] > anew {
+    expect valid.all(place => improved.logs.any(log => (Int(log.start), Int(log.end)) == place))
   }
 
   expect causes_of(felled, margin)

@@ -89,6 +89,14 @@ pub fn Grade.longest_in(self, column: Size, margin: Cm) -> Int {
   min(longest, @shortest_in(column + 1, margin) - 1)
 }
 
+// Whether the program may choose this length.
+pub fn Grade.can_hit(self, length: Int, margin: Cm) -> Bool {
+  claim result == @has_margin(length, margin)
+
+  clear = @own_margin(margin)
+  @lengths_cm.any(listed => listed + clear <= length <= listed + @overlength_cm - clear)
+}
+
 fn Grade.own_margin(self, margin: Cm) -> Int { min(margin, @overlength_cm / 2) }
 
 // The thinnest top that has a price at this length, or none if no top has.

@@ -1,7 +1,7 @@
 // Sets the operator's cuts beside the best ones, and ranks the day's trees by what was lost.
 import cores
 import ./bucking { has_margin, is_allowed, is_possible, is_sold, worth }
-import ./causes { Causes, Improved, can_be_hit }
+import ./causes { Causes, Improved, can_be_hit, is_mix }
 import ./plan { Log, fits }
 import ./profile { Cm }
 import ./tree { Tree }
@@ -18,16 +18,13 @@ pub type Review {
   claim every log in @suggested {
     @tree.grades[log.grade].accepts(@tree.stem, log.start, log.end)
   }
-  claim can_be_hit(@suggested, @tree, @margin)
+  claim every log in @suggested { can_be_hit(log, @tree, @margin) }
   // Following the advice never costs the operator money.
   claim @loss == worth(@suggested) - worth(@tree.logs) and @loss >= 0
   claim @causes.is_split_of(@loss)
   // No mix of her own logs, sold as any grade that they meet, and new ones is worth more.
   claim every rival: List<Log> {
-    if is_possible(rival, @tree.stem, @tree.grades, @tree.kerf)
-        and can_be_hit(rival, @tree, @margin) {
-      worth(rival) <= worth(@suggested)
-    }
+    if is_mix(rival, @tree, @margin) { worth(rival) <= worth(@suggested) }
   }
   // With a margin of 0, no plan at all is worth more.
   claim if @margin == 0 {

@@ -45,6 +45,20 @@ test "her own length is suggested only if no plan that has the margin is as good
   expect suggested_on(908, [(505, as_sawlog)]) == [(0, 505, as_sawlog), (506, 908, as_sawlog)]
 }
 
+test "one of her logs may stay while another is cut anew" {
+  expect suggested_on(909, [(505, as_sawlog), (400, as_sawlog)])
+    == [(0, 505, as_sawlog), (506, 909, as_sawlog)]
+  expect suggested_on(909, [(400, as_pulp), (2, as_pulp), (505, as_sawlog)])
+    == [(0, 403, as_sawlog), (404, 909, as_sawlog)]
+}
+
+test "if cutting anew only ties, her regraded logs stay in their order" {
+  expect suggested_on(1413, [(505, as_sawlog), (503, as_sawlog), (403, as_pulp)])
+    == [(0, 505, as_sawlog), (506, 1009, as_sawlog), (1010, 1413, as_sawlog)]
+  expect suggested_on(1413, [(505, as_sawlog), (403, as_pulp), (503, as_sawlog)])
+    == [(0, 505, as_sawlog), (506, 909, as_sawlog), (910, 1413, as_sawlog)]
+}
+
 test "a paid reject may stay in the suggestion, but a worthless one doesn't" {
   expect suggested_on(310, [(300, as_sawlog), (9, as_pulp)]) == [(0, 310, as_pulp)]
   expect suggested_on(301, [(301, as_sawlog)]) == [(0, 301, as_pulp)]

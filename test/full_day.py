@@ -213,6 +213,7 @@ def check(panel, stem):
 
     values = [sum(log[3] for log in logs) for logs in [actual, best]]
     assert values == [cents_in(text) for text in texts(panel, "heading right")]
+    assert values[1] >= sum(max(stem.offers(*log[:2]).values(), default=0) for log in actual)
     [loss] = texts(panel, "heading right bad") + texts(panel, "heading right good")
     assert cents_in(loss) == values[1] - values[0] >= 0
     add_up(stem, 0, actual)

@@ -1,13 +1,13 @@
 // Why searching each gap by itself finds the best plan that keeps some logs.
 part of bucking
 
-// No plan for the stretch from..to that has the `kept` logs, and the margin in its others, brings
-// more than `total`.
+// No allowed plan for the stretch from..to that has the `kept` logs brings more than `total`.
 spec fn is_most(
   total: Int,
   kept: [Log],
   from: Int,
   to: Int,
+  own: [Log],
   stem: Stem,
   grades: [Grade],
   kerf: Int,
@@ -16,7 +16,7 @@ spec fn is_most(
   every rival: List<Log> {
     if is_possible(rival, stem, grades, kerf)
         and keeps(rival, kept)
-        and is_allowed(rival, kept, grades, margin)
+        and is_allowed(rival, own, grades, margin)
         and lies_within(rival, from, to) {
       worth(rival) <= total
     }
@@ -34,20 +34,21 @@ proof fn adds_gap(
   in_gap: Int,
   kept: [Log],
   to: Int,
+  own: [Log],
   stem: Stem,
   grades: [Grade],
   kerf: Int,
   margin: Int,
 ) {
   require kerf >= 0 and fits(kept, stem.length, kerf)
-  require is_most(below, kept, 0, above(kept, kerf) - kerf, stem, grades, kerf, margin)
-  require is_most(in_gap, [], above(kept, kerf), to, stem, grades, kerf, margin)
-  claim is_most(below + in_gap, kept, 0, to, stem, grades, kerf, margin)
+  require is_most(below, kept, 0, above(kept, kerf) - kerf, own, stem, grades, kerf, margin)
+  require is_most(in_gap, [], above(kept, kerf), to, own, stem, grades, kerf, margin)
+  claim is_most(below + in_gap, kept, 0, to, own, stem, grades, kerf, margin)
 
   prove every rival: List<Log> {
     if is_possible(rival, stem, grades, kerf)
         and keeps(rival, kept)
-        and is_allowed(rival, kept, grades, margin)
+        and is_allowed(rival, own, grades, margin)
         and lies_within(rival, 0, to) {
       worth(rival) <= below + in_gap
     }
@@ -65,19 +66,30 @@ proof fn adds_log(
   below: Int,
   kept: [Log],
   at: Int,
+  own: [Log],
   stem: Stem,
   grades: [Grade],
   kerf: Int,
   margin: Int,
 ) {
   require kerf >= 0 and fits(kept, stem.length, kerf) and 0 <= at < kept.size
-  require is_most(below, kept[..at], 0, kept[at].start - kerf, stem, grades, kerf, margin)
-  claim is_most(below + kept[at].cents, kept[..at + 1], 0, kept[at].end, stem, grades, kerf, margin)
+  require is_most(below, kept[..at], 0, kept[at].start - kerf, own, stem, grades, kerf, margin)
+  claim is_most(
+    below + kept[at].cents,
+    kept[..at + 1],
+    0,
+    kept[at].end,
+    own,
+    stem,
+    grades,
+    kerf,
+    margin,
+  )
 
   prove every rival: List<Log> {
     if is_possible(rival, stem, grades, kerf)
         and keeps(rival, kept[..at + 1])
-        and is_allowed(rival, kept[..at + 1], grades, margin)
+        and is_allowed(rival, own, grades, margin)
         and lies_within(rival, 0, kept[at].end) {
       worth(rival) <= below + kept[at].cents
     }
