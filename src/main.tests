@@ -815,3 +815,19 @@ test "a reject may stay without the margin, as the dearest grade that it meets" 
     ])
   })
 }
+
+// Two sawlogs, with these notes in a last column.
+fn run_with_notes(first: Str, second: Str) -> CommandResult {
+  write_day(["1,pine,0,300\n1,pine,1000,200"], [])
+  write_file("cuts", "stem,length_cm,grade,note\n1,492,sawlog,{first}\n1,492,sawlog,{second}\n")
+  write_file("prices", "[{sawlog_and_pulpwood()}]")
+  run_command("{inputs} --table stems")
+}
+
+test "ditto marks are a mistake, but other quoted notes aren't" with scenarios {
+  with_tool(() => {
+    expect run_with_notes(`"wet, icy"`, `""""`)
+      == stems_table(["1,pine,39.23,39.33,0.10,0.00,0.00,0.00,0.10"])
+    expect run_with_notes(`"`, `"`) == refused(1, "cuts: a cell runs over several lines, on line 2")
+  })
+}
