@@ -71,6 +71,58 @@ test "an unused column makes no difference, whatever it holds" (
   expect parse_day(noted[0], noted[1], noted[2]) == parse_day(stems, no_defects, cuts)
 }
 
+// What she may type as a note, with no CSV writer to look after its quotes.
+table Typed | text: Str {
+  nothing   | ""
+  word      | "wet"
+  ditto     | `"`
+  opening   | `"wet`
+  closing   | `icy"`
+  quoted    | `"wet, icy"`
+  doubled   | `""""`
+}
+
+test "no row is swallowed, whatever is typed in an unused column" (notes: [Typed; 3]) {
+  table = each(Table.all)
+  place = each(0, 1, 3)
+  ending = each("\n", "\r\n", "\r")
+  two_zones = "{defects}A1,crook,600,610\n"
+  var texts: List<Text> = [stems, two_zones, cuts], rows = List<Text>()
+  for number, line in texts[Int(table)].lines() {
+    var cells = line.split(',').map(part => "{part}")
+    cells.insert(place, notes[number].text)
+    rows.push(cells.join(","))
+  }
+
+  texts[Int(table)] = rows.join(ending)
+  trees = parse_day(texts[0], texts[1], texts[2]) catch mistake {
+    expect mistake.table == table
+    expect ending == "\r" or notes.any(note => note is :ditto | :opening | :closing)
+    return
+  }
+
+  expect trees == parse_day(stems, two_zones, cuts)
+}
+
+test "a line break in any cell is a mistake, on the line where its row begins" {
+  table = each(Table.all)
+  (row, column) = (each(0, 1), each(0, 2, 3))
+  line_break = each("\n", "\r\n", "\r", "\n;\n")
+  (separator, blank_lines) = each((",", 0), (";", 2))
+  var texts: List<Text> = [stems, defects, cuts], rows = List<Text>()
+  for number, line in texts[Int(table)].lines() {
+    var cells = "{line},".split(',').map(part => "{part}")
+    if number == row { cells[column] = "\"{cells[column]}{line_break}\"" }
+    rows.push("\n".repeat(blank_lines) + cells.join(separator))
+  }
+
+  texts[Int(table)] = rows.join("\n")
+  expect parse_day(texts[0], texts[1], texts[2]) fails Mistake {
+    table,
+    message: "a cell runs over several lines, on line {(row + 1) * (blank_lines + 1)}",
+  }
+}
+
 test "a blank row is ignored, however many cells it has and wherever it is" {
   blank = each("", "  ", ",", " ,\t, , ", ",,,,,,", "\r")
   mark = each("", "\u{feff}")
