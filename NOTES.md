@@ -25,12 +25,15 @@ None.
 14. With a margin of 0, every answer is as it would be if there were no `--margin`.
 15. On a day with zones, a defect that's in only one of my price list and my zones is always named
     in a warning.
+16. No row of my files is ever swallowed by another.
 
 ## Other rules
 - Stems, species, grades, defects and column headings match in any case, and species, grades and
   defects are shown in lower case. Other columns are ignored, but two with the same heading are a
   mistake, even if neither is used.
 - A row with nothing but spaces and separators is ignored, even above the headings.
+- A line break is a line feed or a carriage return. A cell that has one is reported on the line where
+  its row begins, ahead of that row's other mistakes. A quote that's never closed is reported as such.
 - A file that begins with a UTF-16 byte order mark, in either order, is a mistake. Any other that
   isn't UTF-8 is read as Latin-1.
 - Readings and defect zones may come in any order. Two readings at one position are a mistake.

@@ -130,9 +130,13 @@ fn for_each_row<T: csv.Csv + Owned>(table: Table, text: Str, handle: fn(T) fails
     fail Mistake { table, message: "the file is empty, and needs at least its headings" }
   }
 
+  rows = with_blank_rows_emptied(text)
+  separator = separator_of(rows, csv.column_names<T>())
+  broken = first_broken_line(rows, separator)
+
   {
-    rows = with_blank_rows_emptied(text)
-    var reader = csv.named_reader(rows, separator_of(rows, csv.column_names<T>()))
+    var reader = csv.named_reader(rows, separator)
+    refuse_broken_line(table, broken, reached: reader.line)
     reader.rename_columns(column_name)
     for column in csv.column_names<T>() {
       if not reader.names.has(column) {
@@ -141,6 +145,7 @@ fn for_each_row<T: csv.Csv + Owned>(table: Table, text: Str, handle: fn(T) fails
     }
 
     while reader.next() {
+      refuse_broken_line(table, broken, reached: reader.line)
       if reader.row.all(cell => cell.is_blank()) { continue }
       handle(reader.decode<T>(csv.RecordOptions { trim_cells: true })) catch BadRow { reason } {
         fail Mistake { table, message: "line {reader.line}: {reason}" }
@@ -149,9 +154,34 @@ fn for_each_row<T: csv.Csv + Owned>(table: Table, text: Str, handle: fn(T) fails
   } catch e {
     match e {
       Mistake(mistake) => fail mistake
-      csv.ParseError(problem) => fail Mistake { table, message: "{problem}" }
+      csv.ParseError(problem) => {
+        // A cell that takes in the next row often leaves its own malformed, but it's the cause.
+        if problem.kind != :unclosed_quote { refuse_broken_line(table, broken, problem.line) }
+        fail Mistake { table, message: "{problem}" }
+      }
       csv.RecordError(problem) => fail Mistake { table, message: "{problem}" }
     }
+  }
+}
+
+// The line on which the first row begins that has a line break in a cell. CSV allows those, so two
+// stray quotes would make one cell of all the rows between them.
+fn first_broken_line(rows: Str, separator: csv.Separator) -> Int? {
+  rows.lines().find_where(line => has_broken_cell(line, separator)).map(index => index + 1)
+}
+
+// A quoted cell is still open at the end of this line, or has a lone carriage return.
+fn has_broken_cell(line: Str, separator: csv.Separator) -> Bool {
+  if line.count(`"`) % 2 == 0 and not line.has('\r') { return false }
+
+  parsed = csv.rows(line, separator) catch problem { return problem.kind == :unclosed_quote }
+  parsed.any(row => row.any(cell => cell.has('\r')))
+}
+
+// This waits until the line is reached, so that an earlier mistake is reported first.
+fn refuse_broken_line(table: Table, broken: Int?, reached: Int) {
+  if broken is some(line) and line <= reached {
+    fail Mistake { table, message: "a cell runs over several lines, on line {line}" }
   }
 }
 

@@ -185,6 +185,21 @@ test refusal {
   :cuts, "500", "970"                             => "line 3: with saw cuts of 1 cm, this piece ends at 1001 cm, but stem A1 is 1000 cm long"
 }
 
+// The message for the cuts, if these rows follow headings that end with a note.
+fn refusal_of_notes(rows: Str) -> Text {
+  refusal(:cuts, cuts, "stem,length_cm,grade,note\n{rows.replace("'", `"`)}\n")
+}
+
+test refusal_of_notes {
+  "A1,30,waste,'\nA1,30,waste,'wet, icy'"      => "a cell runs over several lines, on line 2"
+  "A1,30,waste,'\nA1,30,',"                    => "a cell runs over several lines, on line 2"
+  "A1,30,waste,'a'\n\n'\n',,,"                 => "a cell runs over several lines, on line 4"
+  "A1,30,waste,'\nA1,30,waste,'\nA2,30,waste," => "a cell runs over several lines, on line 2"
+  "A2,30,waste,\nA1,30,waste,'\nA1,30,waste,'" => "line 2: there are no readings for stem A2"
+  "A1,30\nA1,30,waste,'\nA1,30,waste,'"        => "a row has a different number of cells than the header, on line 2"
+  "A1,30,waste,'\nA1,30,waste,"                => "a quote isn't closed, on line 2"
+}
+
 // With so few names, the rows of different stems are often mixed together.
 table Name | species: Str {
   a        | "pine"
