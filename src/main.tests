@@ -831,3 +831,26 @@ test "ditto marks are a mistake, but other quoted notes aren't" with scenarios {
     expect run_with_notes(`"`, `"`) == refused(1, "cuts: a cell runs over several lines, on line 2")
   })
 }
+
+// Runs an uncut pine against these grades, after a sawlog that has no price under 180 mm.
+fn run_with_max_diameter(readings: Text, mm: Int, others: [Text] = []) -> CommandResult {
+  sawlog = """
+    \{"species": "pine", "name": "sawlog", "lengths_cm": [490], "overlength_cm": 4,
+      "prices": [\{"top_mm": 150, "eur_per_m3": [0]}, \{"top_mm": 180, "eur_per_m3": [80]}]}
+    """
+  write_day([readings], [])
+  write_file("prices", "[{([with_max_diameter(sawlog, mm)] + others).join(", ")}]")
+  run_command("{inputs} --table stems")
+}
+
+test "a grade's maximum has to reach its first top that has a price" with scenarios {
+  turned_off = with_max_diameter(listing("pine", "butt log", 240, 0), 100)
+  with_tool(() => {
+    expect run_with_max_diameter("1,pine,0,180\n1,pine,500,180", 180, [turned_off])
+      == stems_table(["1,pine,0.00,10.05,10.05,0.00,10.05,0.00,0.00"])
+    expect run_with_max_diameter("1,pine,0,300\n1,pine,1000,200", 160) == refused(
+      1,
+      "prices: pine sawlog has a max_diameter_mm of 160, which is under its first priced top_mm of 180",
+    )
+  })
+}
