@@ -15,16 +15,19 @@ spec fn is_turned_off(grade: Grade) -> Bool {
   }
 }
 
-spec fn has_room(grade: Grade) -> Bool {
-  any row in grade.prices { row.top_mm <= (grade.max_diameter_mm else row.top_mm) }
+// Some size that has a price isn't too thick.
+spec fn can_be_met(grade: Grade) -> Bool {
+  any row in grade.prices {
+    row.top_mm <= (grade.max_diameter_mm else row.top_mm)
+      and any price in row.eur_per_m3 { price > 0 }
+  }
 }
 
 // Returns the grades with their names as `unicode.name_key` spells them, so that the other files
 // can match them in any case.
 pub fn parse(text: Str) -> List<Grade> {
-  // Each grade that's turned on has room for a log between its diameter limits.
   claim if succeeds {
-    every grade in result { is_turned_off(grade) or has_room(grade) }
+    every grade in result { is_turned_off(grade) or can_be_met(grade) }
   }
 
   listed = json.decode_strict<List<Grade>>(text) catch e { fail Mistake { message: "{e}" } }

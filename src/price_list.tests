@@ -44,7 +44,7 @@ type Few = Int where 0 <= it <= 4
 // For each row of prices, whether it buys 400 and 500 cm.
 type Bought = List<[Bool; 2]> where 1 <= it.size <= 3
 
-test "a grade is refused exactly if it has a price, and every log is too thin or too thick" (
+test "a grade is refused exactly if it has a price, and buys no log at all" (
   first_top: Few,
   limit: Few?,
   bought: Bought,
@@ -56,8 +56,8 @@ test "a grade is refused exactly if it has a price, and every log is too thin or
 
   grade = Grade { ..sawlog(), max_diameter_mm: limit.map(mm => Mm(mm)), prices }
   cylinders = List.filled_by(8, mm => stem_of([(0, mm), (500, mm)]))
-  nothing_fits =
-    cylinders.all(stem => grade.appraise(stem, 0, 500) is :misses(:too_thin | :too_thick))
+  buys_nothing =
+    cylinders.all(stem => [400, 500].all(length => grade.appraise(stem, 0, length) is :misses(_)))
   is_refused = refusal(json.encode([grade])) != "accepted"
-  expect is_refused == (nothing_fits and bought.any(row => row.has(true)))
+  expect is_refused == (buys_nothing and bought.any(row => row.has(true)))
 }
