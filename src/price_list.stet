@@ -56,11 +56,12 @@ pub fn parse(text: Str) -> List<Grade> {
 // smaller. One that has no price is left out on purpose.
 fn check_diameters(grade: Grade) {
   limit = grade.max_diameter_mm else return
-  top = grade.prices[0].top_mm
-  has_price = grade.prices.any(row => row.eur_per_m3.any(price => price > 0))
-  if limit < top and has_price {
+  priced = grade.prices.find_where(row => row.eur_per_m3.any(price => price > 0)) else return
+  top = grade.prices[priced].top_mm
+  if limit < top {
+    first = if priced == 0 { "first" } else { "first priced" }
     fail Mistake {
-      message: "{grade.species} {grade.name} has a max_diameter_mm of {limit}, which is under its first top_mm of {top}",
+      message: "{grade.species} {grade.name} has a max_diameter_mm of {limit}, which is under its {first} top_mm of {top}",
     }
   }
 }
