@@ -352,6 +352,19 @@ test "a file that has only half of a UTF-16 mark is read as Latin-1" with scenar
   })
 }
 
+const not_as_marked = "the file is marked as UTF-8 but isn't, so save it again as UTF-8"
+
+test "a stems file with UTF-8's mark and a note in Latin-1 is refused as such" with scenarios {
+  with_tool(() => {
+    write_file("stems", concat([
+      "\u{feff}stem,species,position_cm,diameter_mm,note\n1,birch,0,200,\n1,birch,350,185,hyv",
+      [0xe4],
+      "\n",
+    ]))
+    expect run_command(inputs) == refused(1, "stems: {not_as_marked}")
+  })
+}
+
 test "whatever fails, the saved chart is the old one or the new one" with scenarios {
   with_tool(() => {
     write_file("day.svg", "old")
