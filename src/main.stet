@@ -55,13 +55,20 @@ spec fn has_utf16_mark(bytes: [u8]) -> Bool {
   bytes.size >= 2 and (bytes[0], bytes[1]) is (0xff, 0xfe) | (0xfe, 0xff)
 }
 
-spec fn was_utf16_read() -> Bool {
-  any io.read(_, _) returned bytes { has_utf16_mark(bytes) }
+spec fn has_utf8_mark(bytes: [u8]) -> Bool {
+  bytes.size >= 3 and (bytes[0], bytes[1], bytes[2]) == (0xef, 0xbb, 0xbf)
 }
 
-// A UTF-16 file is never searched for mistakes, since they'd be ones that she can't see in it.
-claim before price_list.parse(_) { not was_utf16_read() }
-claim before day.parse(_, _, _, _, _) { not was_utf16_read() }
+// A file's mark names an encoding in which it can't be read.
+spec fn was_undecodable_read() -> Bool {
+  any io.read(_, _) returned bytes {
+    has_utf16_mark(bytes) or (has_utf8_mark(bytes) and bytes.utf8() is none)
+  }
+}
+
+// Such a file is never searched for mistakes, since they'd be ones that she can't see in it.
+claim before price_list.parse(_) { not was_undecodable_read() }
+claim before day.parse(_, _, _, _, _) { not was_undecodable_read() }
 
 claim never uses files except [io.read, io.is_same_file, io.save_or_print]
 claim never uses io.save_or_print except [run]
@@ -194,7 +201,7 @@ fn main() -> u8 {
 
   // The exit code blames her files or her options only if they're at fault.
   claim cli.read failed _
-    or (result == 1) == (was_utf16_read() or price_list.parse failed _ or day.parse failed _)
+    or (result == 1) == (was_undecodable_read() or price_list.parse failed _ or day.parse failed _)
   claim cli.read failed _ or (result == 2) == (io.read failed _ or io.is_same_file returned true)
   claim cli.read failed _ or result <= 3
 

@@ -343,8 +343,8 @@ test "a file that's saved as UTF-16 is refused as such" with scenarios {
   })
 }
 
-test "a file that has only half of a UTF-16 mark is read as Latin-1" with scenarios {
-  heading: [u8; 2] = each([0xff, 0xff], [0xfe, 0xfe], [0xff, 'x'], [0xfe, 'x'])
+test "a file that has only part of a mark is read as Latin-1" with scenarios {
+  heading: [u8; 2] = each([0xff, 0xff], [0xfe, 0xfe], [0xff, 'x'], [0xfe, 'x'], [0xef, 0xbb])
   with_tool(() => {
     plain = run_command(inputs)
     write_file("defects", concat([heading, ",stem,defect,from_cm,to_cm\n,1,crook,100,130\n"]))
@@ -362,6 +362,24 @@ test "a stems file with UTF-8's mark and a note in Latin-1 is refused as such" w
       "\n",
     ]))
     expect run_command(inputs) == refused(1, "stems: {not_as_marked}")
+  })
+}
+
+test "any file that's marked as UTF-8 is read as that, or refused if it isn't" with scenarios {
+  file = each("stems", "defects", "cuts", "prices")
+
+  // These are Latin-1's ä, a letter that's cut short, and a surrogate.
+  cases: List<List<u8>> = [[0xe4], [0xc3], [0xed, 0xa0, 0x80]]
+  stray = each(cases)
+  with_tool(() => {
+    plain = run_command(inputs)
+    text = read_file(file) else panic("it was written")
+    write_file(file, "\u{feff}{text}")
+    expect run_command(inputs) == plain
+
+    write_file(file, each(concat(["\u{feff}", stray, text]), concat(["\u{feff}", text, stray])))
+    expect run_command("{inputs} -o day.svg") == refused(1, "{file}: {not_as_marked}")
+    expect read_file("day.svg") is none
   })
 }
 
