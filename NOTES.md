@@ -34,8 +34,8 @@ None.
 - A row with nothing but spaces and separators is ignored, even above the headings.
 - A line break is a line feed or a carriage return. A cell that has one is reported on the line where
   its row begins, ahead of that row's other mistakes. A quote that's never closed is reported as such.
-- A file that begins with a UTF-16 byte order mark, in either order, is a mistake. Any other that
-  isn't UTF-8 is read as Latin-1.
+- A file that begins with a UTF-16 byte order mark, in either order, is a mistake, and so is one
+  that has UTF-8's mark but isn't UTF-8. Any other that isn't UTF-8 is read as Latin-1.
 - Readings and defect zones may come in any order. Two readings at one position are a mistake.
 - The first mistake stops the run. A piece or a zone that goes past its stem's top is one, and so is
   a stem with no readings, or a grade that the price list doesn't have for that species.

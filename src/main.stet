@@ -90,7 +90,12 @@ fn read_text(file: cli.File) -> Text {
     fail mistake(file, "the file is UTF-16, so save it as UTF-8")
   }
 
-  bytes.utf8() else Text.from_latin1(bytes)
+  if bytes.utf8() is some(text) { return text }
+  if bytes.starts_with([0xef, 0xbb, 0xbf]) {
+    fail mistake(file, "the file is marked as UTF-8 but isn't, so save it again as UTF-8")
+  }
+
+  Text.from_latin1(bytes)
 }
 
 fn read_prices(file: cli.File) -> List<Grade> {
