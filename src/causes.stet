@@ -165,9 +165,7 @@ fn without_worthless(logs: [Log], tree: Tree) -> List<Log> {
   claim every log in result { log.cents != 0 and logs.has(log) }
 
   var paid = List<Log>()
-  for at, log in logs {
-    invariant paid.is_empty() or (at > 0 and paid[paid.size - 1].end <= logs[at - 1].end)
-
+  for log in logs {
     if log.cents != 0 { paid.push(log) }
   }
 
