@@ -130,10 +130,11 @@ fn cut_anew(kept: [Log], before: [Log], tree: Tree, margin: Cm) -> List<Log> {
     }
 
   mixed = best_plan_keeping(kept, own_logs(tree), tree.stem, tree.grades, tree.kerf, margin)
-  is_all_new =
+  all_have_margin =
     mixed.all(log => kept.has(log) or tree.grades[log.grade].can_hit(log.end - log.start, margin))
-  if is_all_new { return mixed }
+  if all_have_margin { return mixed }
 
+  // The mix relies on a log of hers, but new logs alone may bring as much.
   all_new = best_plan_keeping(kept, kept, tree.stem, tree.grades, tree.kerf, margin)
   unless_worse(all_new, unless_worse(before, mixed))
 }
