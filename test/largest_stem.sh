@@ -23,3 +23,9 @@ grep -qxF 'pine,any,1,1,13253.595,1325359512.70,1,26507.190,2650719025.50' logs.
 # The widest margin leaves only 7,501 cm. A second log then can't fit, in either plan.
 "$PROGRAM" --stems stems.csv --cuts cuts.csv --prices prices.json --margin 15000 --table stems -o stems.out
 grep -qxF '1,pine,1325359512.70,1325536227.30,176714.60,0.00,0.00,0.00,176714.60' stems.out
+
+# Cut into 15,000 logs of 1 cm, for €176,714.60 each. The best mix is one new log of 7,501 cm and
+# 7,499 of those, which lack the margin.
+{ echo stem,length_cm,grade; seq 15000 | sed 's/.*/1,1,any/'; } > cuts.csv
+"$PROGRAM" --stems stems.csv --cuts cuts.csv --prices prices.json --kerf 0 --margin 15000 --table stems -o stems.out
+grep -qxF '1,pine,2650719000.00,2650719012.70,12.70,0.00,0.00,0.00,12.70' stems.out
