@@ -1,4 +1,3 @@
-import arrays
 import random
 import ./helpers { pulp, sawlog, stem_of }
 import ./small_world { Small, SmallGrade, SmallStem, most_by_trying_all, small_stem }
@@ -150,7 +149,7 @@ test "the causes agree on stems where her logs often lack the margin" (seed: u64
     top: rng.below(4),
     thickest: rng.below(2),
     rot: rng.below(2),
-    prices: arrays.map([0; 4], _ => Small(rng.below(4))),
+    prices: [rng.below(4), rng.below(4), rng.below(4), rng.below(4)],
   })
 
   pieces = List.filled_by(4, _ => (Small(rng.below(4)), Small(rng.below(4))))
