@@ -78,7 +78,7 @@ test "the search agrees with trying every plan" (
       else panic("a suggested log misses its grade")
   })
 
-  expect logs.all(log => grades[log.grade].can_hit(log.end - log.start, margin))
+  expect logs.all(log => grades[log.grade].has_margin(log.end - log.start, margin))
   expect paid == plan.value(logs)
   expect paid == most_by_trying_all(diameters, rot, grades, kerf, margin)
 }

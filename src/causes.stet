@@ -30,7 +30,7 @@ pub spec fn Causes.is_split_of(self, loss: Int) -> Bool {
 }
 
 // The log has the margin, or else is just where the operator cut one.
-pub spec fn can_be_hit(log: Log, tree: Tree, margin: Int) -> Bool {
+pub spec fn has_margin_or_is_hers(log: Log, tree: Tree, margin: Int) -> Bool {
   has_margin(log, tree.grades, margin)
     or any own in tree.logs { own.start == log.start and own.end == log.end }
 }
@@ -38,7 +38,7 @@ pub spec fn can_be_hit(log: Log, tree: Tree, margin: Int) -> Bool {
 // A valid mix of her logs, each sold as any grade that it meets, and new ones that have the margin.
 pub spec fn is_mix(logs: [Log], tree: Tree, margin: Int) -> Bool {
   is_possible(logs, tree.stem, tree.grades, tree.kerf)
-    and every log in logs { log.cents == 0 or can_be_hit(log, tree, margin) }
+    and every log in logs { log.cents == 0 or has_margin_or_is_hers(log, tree, margin) }
 }
 
 // The plan that the steps end with, and what each of them added.
@@ -48,7 +48,7 @@ pub data Improved { logs: List<Log>, causes: Causes }
 pub fn improve(tree: Tree, margin: Cm) -> Improved {
   claim fits(result.logs, tree.stem.length, tree.kerf)
   claim every log in result.logs {
-    is_sold(log, tree.stem, tree.grades) and can_be_hit(log, tree, margin)
+    is_sold(log, tree.stem, tree.grades) and has_margin_or_is_hers(log, tree, margin)
   }
 
   claim result.causes.is_split_of(worth(result.logs) - worth(tree.logs))
@@ -77,7 +77,7 @@ pub fn improve(tree: Tree, margin: Cm) -> Improved {
     }
 
     invariant keeps(regraded, valid)
-    invariant every each in regraded { can_be_hit(each, tree, margin) }
+    invariant every each in regraded { has_margin_or_is_hers(each, tree, margin) }
     invariant valid.is_empty() or (at > 0 and valid[valid.size - 1].end <= tree.logs[at - 1].end)
 
     if tree.rejects.any(reject => reject.log == at) {
@@ -113,7 +113,8 @@ fn cut_anew(kept: [Log], before: [Log], tree: Tree, margin: Cm) -> List<Log> {
   proved require is_mix(before, tree, margin) and keeps(before, kept)
   claim is_mix(result, tree, margin) and keeps(result, kept) and worth(result) >= worth(before)
   claim every log in result {
-    before.has(log) or (is_sold(log, tree.stem, tree.grades) and can_be_hit(log, tree, margin))
+    before.has(log)
+      or (is_sold(log, tree.stem, tree.grades) and has_margin_or_is_hers(log, tree, margin))
   }
 
   claim every rival: List<Log> {
@@ -130,8 +131,9 @@ fn cut_anew(kept: [Log], before: [Log], tree: Tree, margin: Cm) -> List<Log> {
     }
 
   mixed = best_plan_keeping(kept, own_logs(tree), tree.stem, tree.grades, tree.kerf, margin)
-  all_have_margin =
-    mixed.all(log => kept.has(log) or tree.grades[log.grade].can_hit(log.end - log.start, margin))
+  all_have_margin = mixed.all(
+    log => kept.has(log) or tree.grades[log.grade].leaves_margin(log.end - log.start, margin)
+  )
   if all_have_margin { return mixed }
 
   // The mix relies on a log of hers, but new logs alone may bring as much.

@@ -116,7 +116,7 @@ fn check_steps(
   for log in improved.logs {
     grade = grades[log.grade]
     expect grade.pays(diameters[log.start..log.end + 1], rot[log.start..log.end]) == log.cents
-    expect grade.can_hit(log.end - log.start, margin)
+    expect grade.has_margin(log.end - log.start, margin)
       or (all.has((log.start, log.end)) and steps[4] > anew)
   }
 

@@ -77,27 +77,28 @@ pub spec fn Grade.has_margin(self, length: Int, margin: Int) -> Bool {
 pub fn Grade.shortest_in(self, column: Size, margin: Cm) -> Int {
   require column < @lengths_cm.size
 
-  @lengths_cm[column] + @own_margin(margin)
+  @lengths_cm[column] + @capped_margin(margin)
 }
 
 // The longest such log. Those that have the margin in the next window too are left to that one.
 pub fn Grade.longest_in(self, column: Size, margin: Cm) -> Int {
   require column < @lengths_cm.size
 
-  longest = @lengths_cm[column] + @overlength_cm - @own_margin(margin)
+  longest = @lengths_cm[column] + @overlength_cm - @capped_margin(margin)
   if column + 1 == @lengths_cm.size { return longest }
   min(longest, @shortest_in(column + 1, margin) - 1)
 }
 
-// Whether the program may choose this length.
-pub fn Grade.can_hit(self, length: Int, margin: Cm) -> Bool {
+// Whether a log of this length has the margin, so that the program may choose it.
+pub fn Grade.leaves_margin(self, length: Int, margin: Cm) -> Bool {
   claim result == @has_margin(length, margin)
 
-  clear = @own_margin(margin)
+  clear = @capped_margin(margin)
   @lengths_cm.any(listed => listed + clear <= length <= listed + @overlength_cm - clear)
 }
 
-fn Grade.own_margin(self, margin: Cm) -> Int { min(margin, @overlength_cm / 2) }
+// A narrow window has less room for a margin than was asked for.
+fn Grade.capped_margin(self, margin: Cm) -> Int { min(margin, @overlength_cm / 2) }
 
 // The thinnest top that has a price at this length, or none if no top has.
 pub fn Grade.thinnest_top(self, length: Int) -> Mm? {

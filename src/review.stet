@@ -1,7 +1,7 @@
 // Sets the operator's cuts beside the best ones, and ranks the day's trees by what was lost.
 import cores
 import ./bucking { has_margin, is_allowed, is_possible, is_sold, worth }
-import ./causes { Causes, Improved, can_be_hit, is_mix }
+import ./causes { Causes, Improved, has_margin_or_is_hers, is_mix }
 import ./plan { Log, fits }
 import ./profile { Cm }
 import ./tree { Tree }
@@ -18,7 +18,7 @@ pub type Review {
   claim every log in @suggested {
     @tree.grades[log.grade].accepts(@tree.stem, log.start, log.end)
   }
-  claim every log in @suggested { can_be_hit(log, @tree, @margin) }
+  claim every log in @suggested { has_margin_or_is_hers(log, @tree, @margin) }
   // Following the advice never costs the operator money.
   claim @loss == worth(@suggested) - worth(@tree.logs) and @loss >= 0
   claim @causes.is_split_of(@loss)

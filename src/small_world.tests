@@ -63,8 +63,8 @@ pub fn SmallGrade.pays(self, diameters: [Int], rot: [Bool]) -> Int? {
   mm3 / 1000 * eur / 10_000
 }
 
-// Whether the program may choose this length, from the ticket's words.
-pub fn SmallGrade.can_hit(self, length: Int, margin: Int) -> Bool {
+// Whether the program may choose this length, from the README's words.
+pub fn SmallGrade.has_margin(self, length: Int, margin: Int) -> Bool {
   [@shortest + 1, @shortest + 3].any(listed => {
     to_nearer_end = min(length - listed, listed + @overlength - length)
     to_nearer_end >= margin or to_nearer_end == @overlength / 2
@@ -85,7 +85,7 @@ pub fn most_by_trying_all(
   var most = most_by_trying_all(diameters[1..], rot[1..], grades, kerf, margin, own, from + 1)
   for length in 1..=rot.size {
     cents = grades
-        .filter(grade => grade.can_hit(length, margin) or own.has((from, from + length)))
+        .filter(grade => grade.has_margin(length, margin) or own.has((from, from + length)))
         .filter_map(grade => grade.pays(diameters[..length + 1], rot[..length]))
         .max()
       else continue
