@@ -3,7 +3,8 @@ import ./small_world { Small, SmallGrades, SmallStem, most_by_trying_all, small_
 import ./stem { Zone }
 
 fn cuts(stem: Stem, grades: [Grade], kerf: Cm = 1, margin: Cm = 0) -> List<(Int, Int, Text)> {
-  best_plan_keeping([], [], stem, grades, kerf, margin)
+  Search(stem, grades, kerf, margin)
+    .best_plan()
     .map(log => (Int(log.start), Int(log.end), grades[log.grade].name))
 }
 
@@ -51,7 +52,8 @@ test lengths_cut {
 
 fn cuts_keeping(start: Cm, end: Cm, kerf: Cm) -> List<(Int, Int)> {
   kept = Log { start, end, grade: 0, cents: 0 }
-  best_plan_keeping([kept], [], stem_of([(0, 200), (700, 200)]), [pulp()], kerf, 0)
+  Search(stem_of([(0, 200), (700, 200)]), [pulp()], kerf, margin: 0)
+    .best_plan([kept])
     .map(log => (Int(log.start), Int(log.end)))
 }
 
@@ -71,7 +73,7 @@ test "the search agrees with trying every plan" (
   margin: Small,
 ) {
   (stem, diameters) = small_stem(slices)
-  logs = best_plan_keeping([], [], stem, grades.map(grade => grade.as_grade()), kerf, margin)
+  logs = Search(stem, grades.map(grade => grade.as_grade()), kerf, margin).best_plan()
   rot = slices.map(slice => slice.1)
   paid = logs.sum(log => {
     grades[log.grade].pays(diameters[log.start..log.end + 1], rot[log.start..log.end])

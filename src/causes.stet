@@ -1,5 +1,5 @@
 // Splits a stem's loss into its causes, by improving the operator's cuts a step at a time.
-import ./bucking { best_plan_keeping, has_margin, is_allowed, is_possible, is_sold, keeps, worth }
+import ./bucking { Search, has_margin, is_possible, is_sold, keeps, worth }
 import ./grade { Grade }
 import ./plan { Log, fits }
 import ./profile { Cm }
@@ -41,6 +41,12 @@ pub spec fn is_mix(logs: [Log], tree: Tree, margin: Int) -> Bool {
     and every log in logs { log.cents == 0 or has_margin_or_is_hers(log, tree, margin) }
 }
 
+// A valid plan that needs none of her logs, since each that's worth something has the margin.
+pub spec fn is_all_new(logs: [Log], tree: Tree, margin: Int) -> Bool {
+  is_possible(logs, tree.stem, tree.grades, tree.kerf)
+    and every log in logs { log.cents == 0 or has_margin(log, tree.grades, margin) }
+}
+
 // The plan that the steps end with, and what each of them added.
 pub data Improved { logs: List<Log>, causes: Causes }
 
@@ -59,14 +65,11 @@ pub fn improve(tree: Tree, margin: Cm) -> Improved {
   // A length of hers that lacks the margin stays only if no plan that has it is worth as much.
   claim (every log in result.logs { has_margin(log, tree.grades, margin) })
     or every rival: List<Log> {
-      if is_possible(rival, tree.stem, tree.grades, tree.kerf)
-          and is_allowed(rival, [], tree.grades, margin) {
-        worth(rival) < worth(result.logs)
-      }
+      if is_all_new(rival, tree, margin) { worth(rival) < worth(result.logs) }
     }
 
   // The causes' searches have the margin too, even where their logs aren't suggested.
-  claim before best_plan_keeping(_, _, _, _, _, used) { used == margin }
+  claim before Search.best_plan(used, _) { used.margin == margin }
 
   own = own_logs(tree)
   var regraded = List<Log>(), valid = List<Log>()
@@ -88,7 +91,7 @@ pub fn improve(tree: Tree, margin: Cm) -> Improved {
     }
   }
 
-  filled = best_plan_keeping(regraded, own, tree.stem, tree.grades, tree.kerf, margin)
+  filled = Search(tree.stem, tree.grades, tree.kerf, margin, own).best_plan(regraded)
   recut = if tree.rejects.is_empty() {
     copy filled  // The same logs stay, so the search needn't be repeated.
   } else {
@@ -123,21 +126,19 @@ fn cut_anew(kept: [Log], before: [Log], tree: Tree, margin: Cm) -> List<Log> {
 
   claim (every log in result { kept.has(log) or has_margin(log, tree.grades, margin) })
     or every rival: List<Log> {
-      if is_possible(rival, tree.stem, tree.grades, tree.kerf)
-          and keeps(rival, kept)
-          and is_allowed(rival, kept, tree.grades, margin) {
+      if Search(tree.stem, tree.grades, tree.kerf, margin).is_rival(rival, kept) {
         worth(rival) < worth(result)
       }
     }
 
-  mixed = best_plan_keeping(kept, own_logs(tree), tree.stem, tree.grades, tree.kerf, margin)
+  mixed = Search(tree.stem, tree.grades, tree.kerf, margin, own_logs(tree)).best_plan(kept)
   all_have_margin = mixed.all(
     log => kept.has(log) or tree.grades[log.grade].leaves_margin(log.end - log.start, margin)
   )
   if all_have_margin { return mixed }
 
   // The mix relies on a log of hers, but new logs alone may bring as much.
-  all_new = best_plan_keeping(kept, kept, tree.stem, tree.grades, tree.kerf, margin)
+  all_new = Search(tree.stem, tree.grades, tree.kerf, margin).best_plan(kept)
   unless_worse(all_new, unless_worse(before, mixed))
 }
 

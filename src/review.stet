@@ -1,7 +1,7 @@
 // Sets the operator's cuts beside the best ones, and ranks the day's trees by what was lost.
 import cores
-import ./bucking { has_margin, is_allowed, is_possible, is_sold, worth }
-import ./causes { Causes, Improved, has_margin_or_is_hers, is_mix }
+import ./bucking { has_margin, is_possible, is_sold, worth }
+import ./causes { Causes, Improved, has_margin_or_is_hers, is_all_new, is_mix }
 import ./plan { Log, fits }
 import ./profile { Cm }
 import ./tree { Tree }
@@ -38,10 +38,7 @@ pub type Review {
   claim (every log in @suggested { has_margin(log, @tree.grades, @margin) })
     or @suggested == @tree.logs
     or every rival: List<Log> {
-      if is_possible(rival, @tree.stem, @tree.grades, @tree.kerf)
-          and is_allowed(rival, [], @tree.grades, @margin) {
-        worth(rival) < worth(@suggested)
-      }
+      if is_all_new(rival, @tree, @margin) { worth(rival) < worth(@suggested) }
     }
   // Cuts that can't be beaten aren't corrected.
   claim if @loss == 0 and (every log in @tree.logs { log.cents > 0 }) { @suggested == @tree.logs }
