@@ -51,6 +51,8 @@ pub fn Search.new(
   Search { stem, grades, kerf, margin, her_logs }
 }
 
+pub fn Search.without_her_logs(self) -> Search { Search { ..self, her_logs: [] } }
+
 // The search may put this log in a plan.
 pub spec fn Search.may_choose(self, log: Log) -> Bool {
   is_sold(log, @stem, @grades) and (has_margin(log, @grades, @margin) or @her_logs.has(log))

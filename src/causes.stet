@@ -32,7 +32,7 @@ pub spec fn Causes.is_split_of(self, loss: Int) -> Bool {
 // The log has the margin, or else is just where the operator cut one.
 pub spec fn has_margin_or_is_hers(log: Log, tree: Tree, margin: Int) -> Bool {
   has_margin(log, tree.grades, margin)
-    or any own in tree.logs { own.start == log.start and own.end == log.end }
+    or any hers in tree.logs { hers.start == log.start and hers.end == log.end }
 }
 
 // A valid mix of her logs, each sold as any grade that it meets, and new ones that have the margin.
@@ -71,34 +71,22 @@ pub fn improve(tree: Tree, margin: Cm) -> Improved {
   // The causes' searches have the margin too, even where their logs aren't suggested.
   claim before Search.best_plan(used, _) { used.margin == margin }
 
-  own = own_logs(tree)
-  var regraded = List<Log>(), valid = List<Log>()
-  for at, log in tree.logs {
-    invariant regraded.size == at and worth(regraded) >= worth(tree.logs[..at])
-    invariant every i in 0..at {
-      regraded[i].start == tree.logs[i].start and regraded[i].end == tree.logs[i].end
-    }
-
-    invariant keeps(regraded, valid)
-    invariant every each in regraded { has_margin_or_is_hers(each, tree, margin) }
-    invariant valid.is_empty() or (at > 0 and valid[valid.size - 1].end <= tree.logs[at - 1].end)
-
-    if tree.rejects.any(reject => reject.log == at) {
-      regraded.push(log)
-    } else {
-      regraded.push(own[at])
-      valid.push(own[at])
+  // Where wood is cut anew, the search has to match every mix around the logs that stay.
+  claim before cut_anew(used, kept, _) {
+    every rival: List<Log> {
+      if is_mix(rival, tree, margin) and keeps(rival, kept) { used.is_rival(rival, kept) }
     }
   }
 
-  filled = Search(tree.stem, tree.grades, tree.kerf, margin, own).best_plan(regraded)
-  recut = if tree.rejects.is_empty() {
-    copy filled  // The same logs stay, so the search needn't be repeated.
-  } else {
-    cut_anew(valid, filled, tree, margin)
-  }
+  her_logs = her_logs_at_dearest(tree)
+  search = Search(tree.stem, tree.grades, tree.kerf, margin, her_logs)
 
-  logs = cut_anew([], without_worthless(recut, tree), tree, margin)
+  // These are the four steps. With no rejects, the third would only repeat the second's search.
+  Regraded { logs: regraded, valid } = regrade(tree, her_logs)
+  filled = search.best_plan(kept: regraded)
+  recut = if tree.rejects.is_empty() { copy filled } else { cut_anew(search, valid, filled) }
+  logs = cut_anew(search, kept: [], before: without_worthless(recut, tree))
+
   causes = Causes {
     grade: plan.value(regraded) - plan.value(tree.logs),
     waste: plan.value(filled) - plan.value(regraded),
@@ -109,50 +97,79 @@ pub fn improve(tree: Tree, margin: Cm) -> Improved {
   Improved { logs, causes }
 }
 
-// Returns the most valuable mix of her logs and new ones around the `kept` logs. A tie goes to a
-// plan whose other logs all have the margin, and then to `before`, the last step's plan.
-fn cut_anew(kept: [Log], before: [Log], tree: Tree, margin: Cm) -> List<Log> {
-  proved require is_possible(kept, tree.stem, tree.grades, tree.kerf)
-  proved require is_mix(before, tree, margin) and keeps(before, kept)
-  claim is_mix(result, tree, margin) and keeps(result, kept) and worth(result) >= worth(before)
-  claim every log in result {
-    before.has(log)
-      or (is_sold(log, tree.stem, tree.grades) and has_margin_or_is_hers(log, tree, margin))
-  }
-
-  claim every rival: List<Log> {
-    if is_mix(rival, tree, margin) and keeps(rival, kept) { worth(rival) <= worth(result) }
-  }
-
-  claim (every log in result { kept.has(log) or has_margin(log, tree.grades, margin) })
-    or every rival: List<Log> {
-      if Search(tree.stem, tree.grades, tree.kerf, margin).is_rival(rival, kept) {
-        worth(rival) < worth(result)
-      }
+// These are her logs, each where she cut it and paid no less.
+spec fn is_regrading(logs: [Log], tree: Tree) -> Bool {
+  logs.size == tree.logs.size
+    and is_possible(logs, tree.stem, tree.grades, tree.kerf)
+    and every at, log in tree.logs {
+      logs[at].start == log.start and logs[at].end == log.end and logs[at].cents >= log.cents
     }
-
-  mixed = Search(tree.stem, tree.grades, tree.kerf, margin, own_logs(tree)).best_plan(kept)
-  all_have_margin = mixed.all(
-    log => kept.has(log) or tree.grades[log.grade].leaves_margin(log.end - log.start, margin)
-  )
-  if all_have_margin { return mixed }
-
-  // The mix relies on a log of hers, but new logs alone may bring as much.
-  all_new = Search(tree.stem, tree.grades, tree.kerf, margin).best_plan(kept)
-  unless_worse(all_new, unless_worse(before, mixed))
 }
 
-fn unless_worse(take preferred: List<Log>, take other: List<Log>) -> List<Log> {
-  if plan.value(preferred) < plan.value(other) { other } else { preferred }
+// All her logs after step 1, and those of them that aren't rejects.
+data Regraded { logs: List<Log>, valid: List<Log> }
+
+// Each valid log is sold as it is in `dearest`, and the rejects stay as they were paid.
+fn regrade(tree: Tree, dearest: [Log]) -> Regraded {
+  proved require is_regrading(dearest, tree)
+  claim is_regrading(result.logs, tree) and worth(result.logs) >= worth(tree.logs)
+  claim is_possible(result.valid, tree.stem, tree.grades, tree.kerf)
+    and keeps(result.logs, result.valid)
+
+  var logs = List<Log>(), valid = List<Log>()
+  for at, log in tree.logs {
+    invariant logs.size == at and worth(logs) >= worth(tree.logs[..at])
+    invariant every i in 0..at { logs[i] == tree.logs[i] or logs[i] == dearest[i] }
+    invariant keeps(logs, valid)
+    invariant valid.is_empty() or (at > 0 and valid[valid.size - 1].end <= tree.logs[at - 1].end)
+
+    if tree.rejects.any(reject => reject.log == at) {
+      logs.push(log)
+    } else {
+      logs.push(dearest[at])
+      valid.push(dearest[at])
+    }
+  }
+
+  Regraded { logs, valid }
+}
+
+// Returns the most valuable mix of her logs and new ones around the `kept` logs. `before` is the
+// last step's plan.
+fn cut_anew(search: Search, kept: [Log], before: [Log]) -> List<Log> {
+  proved require is_possible(kept, search.stem, search.grades, search.kerf)
+  proved require search.is_rival(before, kept)
+  claim search.is_rival(result, kept) and worth(result) >= worth(before)
+  claim every log in result { before.has(log) or search.may_choose(log) }
+
+  claim every rival: List<Log> {
+    if search.is_rival(rival, kept) { worth(rival) <= worth(result) }
+  }
+
+  claim (every log in result {
+    kept.has(log) or has_margin(log, search.grades, search.margin)
+  })
+    or every rival: List<Log> {
+      if search.without_her_logs().is_rival(rival, kept) { worth(rival) < worth(result) }
+    }
+
+  mixed = search.best_plan(kept)
+  all_have_margin = mixed.all(log => {
+    kept.has(log) or search.grades[log.grade].leaves_margin(log.end - log.start, search.margin)
+  })
+
+  if all_have_margin { return mixed }
+
+  // The mix relies on a log of hers. A tie goes first to new logs alone, and then to the last step.
+  all_new = search.without_her_logs().best_plan(kept)
+  if plan.value(all_new) == plan.value(mixed) { return all_new }
+  if plan.value(before) == plan.value(mixed) { return before }
+  mixed
 }
 
 // Each of her logs, even a reject, as the dearest grade that it meets.
-fn own_logs(tree: Tree) -> List<Log> {
-  claim result.size == tree.logs.size and is_possible(result, tree.stem, tree.grades, tree.kerf)
-  claim every at, log in tree.logs {
-    result[at].start == log.start and result[at].end == log.end and result[at].cents >= log.cents
-  }
-
+fn her_logs_at_dearest(tree: Tree) -> List<Log> {
+  claim is_regrading(result, tree)
   claim every log in result {
     every grade in tree.grades {
       if grade.offer(tree.stem, log.start, log.end) is some(cents) { cents <= log.cents }
