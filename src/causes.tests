@@ -1,21 +1,15 @@
 import random
-import ./helpers { pulp, sawlog, stem_of }
+import ./helpers { as_pulp, as_sawlog, cut_cylinder }
 import ./small_world { Small, SmallGrade, SmallStem, most_by_trying_all, small_stem }
 import ./tree { PieceLength }
-
-const as_sawlog = 0
-const as_pulp = 1
 
 fn causes_of(felled: Tree, margin: Cm) -> (Int, Int, Int, Int) {
   causes = improve(felled, margin).causes
   (causes.grade, causes.waste, causes.rejects, causes.lengths)
 }
 
-// A 910 cm cylinder, whose best logs are sawlogs of 505 and 404 cm, for 1427 and 1015 cents.
 fn causes_on_cylinder(logs: [(PieceLength, Size)], margin: Cm = 0) -> (Int, Int, Int, Int) {
-  var felled = Tree("1", "pine", stem_of([(0, 200), (910, 200)]), [sawlog(), pulp()], 1)
-  for (length, grade) in logs { felled.cut_log(length, grade) }
-  causes_of(felled, margin)
+  causes_of(cut_cylinder(logs), margin)
 }
 
 test causes_on_cylinder {

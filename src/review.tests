@@ -1,24 +1,14 @@
-import ./helpers { pulp, sawlog, stem_of }
+import ./helpers { as_pulp, as_sawlog, cut_cylinder, pulp, sawlog, stem_of }
 import ./tree { PieceLength }
 
-const as_sawlog = 0
-const as_pulp = 1
-
-// A 910 cm cylinder, whose best logs are sawlogs of 505 and 404 cm, or of 504 and 405.
-fn cut(name: Str, logs: [(PieceLength, Size)]) -> Tree {
-  var felled = Tree(name, "pine", stem_of([(0, 200), (910, 200)]), [sawlog(), pulp()], 1)
-  for (length, grade) in logs { felled.cut_log(length, grade) }
-  felled
-}
-
 test "the loss is what the best plan would have added" {
-  review = Review(cut("1", [(500, as_pulp), (400, as_sawlog)]), 0)
+  review = Review(cut_cylinder([(500, as_pulp), (400, as_sawlog)]), 0)
   expect review.loss == (1427 + 1015) - (471 + 1005)
 }
 
 test "a plan that can't be beaten is suggested as it is" {
   felled =
-    cut("1", each([(505, as_sawlog), (404, as_sawlog)], [(404, as_sawlog), (505, as_sawlog)]))
+    cut_cylinder(each([(505, as_sawlog), (404, as_sawlog)], [(404, as_sawlog), (505, as_sawlog)]))
   review = Review(felled, 0)
   expect review.loss == 0 and review.suggested == felled.logs
 }
@@ -32,9 +22,8 @@ test "a worthless log is never suggested, even if nothing better can be cut" {
 
 // The suggested logs on a cylinder of this length, with a margin of 2.
 fn suggested_on(stem_cm: Cm, logs: [(PieceLength, Size)]) -> List<(Int, Int, Int)> {
-  var felled = Tree("1", "pine", stem_of([(0, 200), (stem_cm, 200)]), [sawlog(), pulp()], 1)
-  for (length, grade) in logs { felled.cut_log(length, grade) }
-  Review(felled, 2).suggested.map(log => (Int(log.start), Int(log.end), Int(log.grade)))
+  Review(cut_cylinder(logs, stem_cm), 2).suggested
+    .map(log => (Int(log.start), Int(log.end), Int(log.grade)))
 }
 
 test "her own length is suggested only if no plan that has the margin is as good" {
@@ -73,10 +62,10 @@ test "a paid reject may stay in the suggestion, but a worthless one doesn't" {
 
 test "the largest losses come first, and ties keep the day's order" {
   reviews = review_day([
-    cut("good", [(505, as_sawlog), (404, as_sawlog)]),
-    cut("z", [(500, as_sawlog)]),
-    cut("uncut", []),
-    cut("a", [(500, as_sawlog)]),
+    cut_cylinder([(505, as_sawlog), (404, as_sawlog)], name: "good"),
+    cut_cylinder([(500, as_sawlog)], name: "z"),
+    cut_cylinder([], name: "uncut"),
+    cut_cylinder([(500, as_sawlog)], name: "a"),
   ])
   expect reviews.map(review => review.tree.name) == ["uncut", "z", "a", "good"]
 }
