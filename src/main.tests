@@ -1,7 +1,10 @@
 // These tests run the real main on a simulated machine.
 import server/scenarios { CommandResult, check_all_or_nothing, read_file, run_command, write_file }
+import ./listings {
+  Listing, as_json, butt_log, exact_sawlog, from_top, listing, pulpwood, sawlog, three_grades,
+}
 
-const prices: [u8] = embed "../example/prices.json"
+const example_prices: [u8] = embed "../example/prices.json"
 
 const stems =
   "stem,species,position_cm,diameter_mm\n1,birch,0,200\n1,birch,150,215\n1,birch,350,185\n"
@@ -9,6 +12,7 @@ const stems =
 const defects = "stem,defect,from_cm,to_cm\n1,crook,100,130\n"
 const cuts = "stem,length_cm,grade\n1,20,waste\n1,300,pulpwood\n"
 const inputs = "--stems stems --defects defects --cuts cuts --prices prices"
+const without_defects = "--stems stems --cuts cuts --prices prices"
 
 fn with_tool(scene: fn()) {
   scenarios.run(main, autostart: false, () => {
@@ -16,10 +20,19 @@ fn with_tool(scene: fn()) {
       write_file(name, text)
     }
 
-    write_file("prices", prices)
+    write_file("prices", example_prices)
     scene()
   })
 }
+
+// Replaces the day with these rows, and leaves its prices alone.
+fn write_day(readings: [Text], pieces: [Text], zones: [Text] = []) {
+  write_file("stems", "stem,species,position_cm,diameter_mm\n{readings.join("\n")}\n")
+  write_file("cuts", "stem,length_cm,grade\n{pieces.join("\n")}\n")
+  write_file("defects", "stem,defect,from_cm,to_cm\n{zones.join("\n")}\n")
+}
+
+fn write_prices(grades: [Listing]) { write_file("prices", as_json(grades)) }
 
 fn refused(exit_code: u8, message: Str) -> CommandResult {
   CommandResult { exit_code, stderr: "stemcuts: {message}\n" }
@@ -84,11 +97,10 @@ test "an option that's given twice is refused, so no named file is dropped" with
 }
 
 test "the defects may be left out, and the other inputs are still safe" with scenarios {
-  others = "--stems stems --cuts cuts --prices prices"
   file = each("stems", "cuts", "prices")
   with_tool(() => {
-    expect run_command("{others} -o {file}") == refused(2, "--out would overwrite {file}")
-    expect run_command("{others} -o day.svg") == CommandResult { stderr: only_birch }
+    expect run_command("{without_defects} -o {file}") == refused(2, "--out would overwrite {file}")
+    expect run_command("{without_defects} -o day.svg") == CommandResult { stderr: only_birch }
     write_file("defects", "stem,defect,from_cm,to_cm\n")
     expect read_file("day.svg") == run_command(inputs).stdout
   })
@@ -147,23 +159,11 @@ test "a misspelled species gets a warning, even if no log was cut from it" with 
   })
 }
 
-// A grade that buys logs of 490 cm at one price.
-fn listing(species: Str, name: Str, top_mm: Int, price: Int) -> Text {
-  """
-    \{"species": "{species}", "name": "{name}", "lengths_cm": [490],
-      "prices": [\{"top_mm": {top_mm}, "eur_per_m3": [{price}]}]}
-    """
-}
-
-const pine_sawlog = listing("pine", "sawlog", 150, 80)
-
 // Saves the chart of one pine with these readings, which was cut into three sawlogs.
-fn run_on_pine(readings: [(Int, Int)], grades: [Text]) -> CommandResult {
-  rows = readings.map(((at, diameter)) => "1,pine,{at},{diameter}\n")
-  write_file("stems", "stem,species,position_cm,diameter_mm\n{rows.join("")}")
-  write_file("cuts", "stem,length_cm,grade\n{"1,490,sawlog\n".repeat(3)}")
-  write_file("prices", "[{grades.join(", ")}]")
-  run_command("--stems stems --cuts cuts --prices prices -o day.svg")
+fn run_on_pine(readings: [(Int, Int)], grades: [Listing]) -> CommandResult {
+  write_day(readings.map(((at, mm)) => "1,pine,{at},{mm}"), List<Text>.filled(3, "1,490,sawlog"))
+  write_prices(grades)
+  run_command("{without_defects} -o day.svg")
 }
 
 fn saved_chart() -> Text { read_file("day.svg") else panic("the chart was saved") }
@@ -183,7 +183,7 @@ test "a mistyped reading gets one warning, which is in the chart too" with scena
   ]
   (readings, doubt) = each(cases)
   with_tool(() => {
-    expect run_on_pine(readings, [pine_sawlog])
+    expect run_on_pine(readings, [exact_sawlog])
       == CommandResult { stderr: "stemcuts: warning: stem 1: {doubt}\n" }
     expect saved_chart().contains(">{doubt}<") and saved_chart().count("The bump") == 1
   })
@@ -192,12 +192,12 @@ test "a mistyped reading gets one warning, which is in the chart too" with scena
 const pine: List<(Int, Int)> = [(0, 300), (1500, 150)]
 
 test "the price list's species without stems are named once, and not in the chart" with scenarios {
-  cases: List<(List<Text>, Text)> = [
-    ([listing("pien", "butt log", 240, 104), pine_sawlog], "pien"),
+  cases: List<(List<Listing>, Text)> = [
+    ([listing("pien", "butt log", 240, 104), exact_sawlog], "pien"),
     (
       [
         listing("Spruce", "sawlog", 160, 77),
-        pine_sawlog,
+        exact_sawlog,
         listing("birch", "veneer log", 180, 67),
         listing("spruce", "pulpwood", 70, 32),
       ],
@@ -225,9 +225,9 @@ test "a species that's in only one of the files is named, whether or not it's dr
   felled: Spellings,
   listed: Spellings,
 ) with scenarios {
-  var rows = "stem,species,position_cm,diameter_mm\n", warnings = ""
+  var readings = List<Text>(), warnings = ""
   for n, each in felled {
-    rows.add("{n},{each.typed},0,200\n{n},{each.typed},500,180\n")
+    readings.push("{n},{each.typed},0,200\n{n},{each.typed},500,180")
     if not listed.any(other => other.species == each.species) {
       warnings.add(
         "stemcuts: warning: stem {n}: The price list has no grades for {each.species}, so this stem is worth nothing.\n"
@@ -235,7 +235,7 @@ test "a species that's in only one of the files is named, whether or not it's dr
     }
   }
 
-  var grades = List<Text>(), unused = List<Text>()
+  var grades = List<Listing>(), unused = List<Text>()
   for n, each in listed {
     grades.push(listing(each.typed, "grade {n}", 150, 80))
     if not felled.any(other => other.species == each.species) { unused.push_unique(each.species) }
@@ -243,10 +243,9 @@ test "a species that's in only one of the files is named, whether or not it's dr
 
   if not unused.is_empty() { warnings.add(no_stems(unused.join(", "))) }
   with_tool(() => {
-    write_file("stems", rows)
-    write_file("cuts", "stem,length_cm,grade\n")
-    write_file("prices", "[{grades.join(", ")}]")
-    expect run_command("--stems stems --cuts cuts --prices prices --worst 1 -o day.svg")
+    write_day(readings, [])
+    write_prices(grades)
+    expect run_command("{without_defects} --worst 1 -o day.svg")
       == CommandResult { stderr: warnings }
   })
 }
@@ -261,34 +260,29 @@ test "warnings change no plan, value, order or exit code" with scenarios {
     + "a,pine,0,200\na,pine,500,200\nb,pine,0,200\nb,pine,990,200\nc,pine,0,200\nc,pine,500,200\n"
   name = each("a", "b", "c")
   bump = each("{name},pine,100,900\n", "{name},pine,100,220\n{name},pine,300,220\n")
-  command = "--stems stems --cuts cuts --prices prices"
   with_tool(() => {
     write_file("stems", three)
     write_file("cuts", "stem,length_cm,grade\nb,490,sawlog\n")
-    write_file("prices", "[{pine_sawlog}]")
-    quiet = run_command(command)
+    write_prices([exact_sawlog])
+    quiet = run_command(without_defects)
     expect quiet.exit_code == 0 and quiet.stderr == ""
 
     write_file("stems", three + bump)
-    write_file("prices", "[{listing("pien", "butt log", 0, 104)}, {pine_sawlog}]")
-    warned = run_command(command)
+    write_prices([listing("pien", "butt log", 0, 104), exact_sawlog])
+    warned = run_command(without_defects)
     expect warned.exit_code == 0 and warned.stderr.lines().size == 2
     expect findings(warned.stdout) == findings(quiet.stdout)
   })
 }
 
-fn with_max_diameter(grade: Str, mm: Int) -> Text {
-  grade.replace(`"prices"`, "\"max_diameter_mm\": {mm}, \"prices\"")
-}
-
 test "a grade that no log can meet is a mistake, whatever its species" with scenarios {
   (grades, message) = each(
     (
-      [with_max_diameter(listing("pine", "butt log", 240, 104), 60), pine_sawlog],
+      [Listing { ..butt_log, max_diameter_mm: 60 }, exact_sawlog],
       "pine butt log has a max_diameter_mm of 60, which is under its first top_mm of 240",
     ),
     (
-      [pine_sawlog, with_max_diameter(listing("birch", "veneer log", 180, 67), 179)],
+      [exact_sawlog, Listing { ..listing("birch", "veneer log", 180, 67), max_diameter_mm: 179 }],
       "birch veneer log has a max_diameter_mm of 179, which is under its first top_mm of 180",
     ),
   )
@@ -299,10 +293,10 @@ test "a grade that no log can meet is a mistake, whatever its species" with scen
 }
 
 test "a grade may have just one diameter, or be turned off" with scenarios {
-  (price, max_diameter) = each((104, 240), (0, 600), (0, 60))
-  butt_log = with_max_diameter(listing("pine", "butt log", 240, price), max_diameter)
+  (price, max_diameter_mm) = each((104, 240), (0, 600), (0, 60))
+  narrow = Listing { ..butt_log, max_diameter_mm, prices: [from_top(240, [price])] }
   with_tool(() => {
-    expect run_on_pine(pine, [butt_log, pine_sawlog]) == CommandResult {}
+    expect run_on_pine(pine, [narrow, exact_sawlog]) == CommandResult {}
     expect saved_chart().contains(">Nothing lost<")
   })
 }
@@ -316,7 +310,8 @@ test "Finnish names match between Latin-1 and UTF-8, with or without its mark" w
       [0xe4],
       "nty;350;80\n",
     ]))
-    write_file("prices", concat(["\u{feff}", prices.replace("pine", "MÄNTY")]))
+    finnish = as_json([Listing { ..pulpwood, species: "MÄNTY" }])
+    write_file("prices", "\u{feff}{finnish}")
     expect run_command(inputs).stdout.contains("Stem 1, mänty")
   })
 }
@@ -390,24 +385,6 @@ test "whatever fails, the saved chart is the old one or the new one" with scenar
   })
 }
 
-// Three grades of pine, for the tables' cases.
-const pine_prices = """
-  [\{"species": "pine", "name": "butt log", "lengths_cm": [490],
-    "prices": [\{"top_mm": 240, "eur_per_m3": [104]}]},
-   \{"species": "pine", "name": "sawlog", "lengths_cm": [430, 490], "overlength_cm": 4,
-    "prices": [\{"top_mm": 150, "eur_per_m3": [76, 80]}]},
-   \{"species": "pine", "name": "pulpwood", "lengths_cm": [300], "overlength_cm": 200,
-    "max_defect_cm": \{"rot": 500}, "prices": [\{"top_mm": 60, "eur_per_m3": [30]}]}]
-  """
-
-// Replaces the day with these rows, and has it priced as pine.
-fn write_day(readings: [Text], pieces: [Text], zones: [Text] = []) {
-  write_file("stems", "stem,species,position_cm,diameter_mm\n{readings.join("\n")}\n")
-  write_file("cuts", "stem,length_cm,grade\n{pieces.join("\n")}\n")
-  write_file("defects", "stem,defect,from_cm,to_cm\n{zones.join("\n")}\n")
-  write_file("prices", pine_prices)
-}
-
 fn stems_table(rows: [Text]) -> CommandResult {
   headings = "stem,species,cut_eur,best_eur,loss_eur,grade_eur,waste_eur,rejects_eur,lengths_eur"
   CommandResult { stdout: "{headings}\n{rows.join("\n")}\n" }
@@ -423,6 +400,7 @@ fn write_five_pines() {
     ],
     ["1,490,sawlog", "2,490,sawlog", "3,490,sawlog", "4,432,sawlog", "5,493,sawlog"],
   )
+  write_prices(three_grades)
 }
 
 test "the stems table gives each loss by its cause" with scenarios {
@@ -448,6 +426,7 @@ test "a stem may lose by every cause, and --worst shortens the stems table" with
         "5,493,sawlog",
       ],
     )
+    write_prices(three_grades)
     expect run_command("{inputs} --worst 2 --table stems") == stems_table([
       "7,pine,48.86,72.72,23.86,8.88,1.34,12.36,1.28",
       "8,pine,7.76,20.69,12.93,0.00,0.00,12.93,0.00",
@@ -465,6 +444,7 @@ test "wood is waste only if it's a whole saw cut clear of the logs" with scenari
       ["a,300,waste", "a,490,sawlog", "b,299,waste", "b,490,sawlog"],
       ["a,rot,0,300", "b,rot,0,299"],
     )
+    write_prices(three_grades)
     expect run_command("{inputs} --kerf 2 --table stems") == stems_table([
       "d,pine,0.00,8.30,8.30,0.00,8.30,0.00,0.00", "c,pine,0.00,8.30,8.30,0.00,8.30,0.00,0.00",
       "a,pine,12.90,17.12,4.22,0.00,4.22,0.00,0.00", "b,pine,12.91,15.43,2.52,0.00,0.00,0.00,2.52",
@@ -475,6 +455,7 @@ test "wood is waste only if it's a whole saw cut clear of the logs" with scenari
 test "a table is saved as it's printed, and never over an input" with scenarios {
   with_tool(() => {
     write_day(["1,pine,0,300\n1,pine,490,260"], ["1,490,sawlog"])
+    write_prices(three_grades)
     expect run_command("{inputs} --table stems -o day.csv") == CommandResult {}
     expect read_file("day.csv")
       == stems_table(["1,pine,24.09,31.32,7.23,7.23,0.00,0.00,0.00"]).stdout
@@ -493,7 +474,7 @@ test "a table has the chart's warnings and exit codes" with scenarios {
     expect run_command("{command} -o x/day.csv")
       == CommandResult { ..lost, stderr: usual_warnings + lost.stderr }
 
-    write_file("prices", "[]")
+    write_prices([])
     expect run_command(command) == refused(1, "prices: there are no grades")
   })
 }
@@ -517,6 +498,7 @@ test "only semicolons in the stems file make a table Finnish" with scenarios {
       .replace("NOTE", (if separator == ";" { "x," } else { "x;" }).repeat(9))
   with_tool(() => {
     write_day([], [])
+    write_prices(three_grades)
     write_file("stems", noted)
     write_file("cuts", "stem,length_cm,grade\nä.1,490,sawlog\n".replace(",", cuts_separator))
     expect run_command("{inputs} --table stems")
@@ -558,6 +540,7 @@ test "the logs table covers the whole day, with the species in the stems' order"
       ],
       ["10,280,pulpwood", "1,490,sawlog"],
     )
+    write_prices(three_grades)
     expected = logs_table([
       "aspen,waste,,0,0.120,0.00,0,0.120,0.00",
       "pine,butt log,490,0,0.000,0.00,1,0.301,31.32",
@@ -579,8 +562,10 @@ test "a Finnish logs table has a mark, semicolons and decimal commas" with scena
       "stems",
       "stem;species;position_cm;diameter_mm\n1;Mänty;0;200\n1;Mänty;490;150\n1;Mänty;791;110\n",
     )
-    kuitu = listing("mänty", "kuitu, tuore", 60, 30).replace("490", "300")
-    write_file("prices", "[{listing("mänty", "tukki; a", 150, 80)}, {kuitu}]")
+    write_prices([
+      listing("mänty", "tukki; a", 150, 80),
+      Listing { ..listing("mänty", "kuitu, tuore", 60, 30), lengths_cm: [300] },
+    ])
     expect run_command("{inputs} --table logs") == CommandResult {
       stdout: "\u{feff}species;grade;length_cm;cut_logs;cut_m3;cut_eur;best_logs;best_m3;best_eur\n"
         + "mänty;\"tukki; a\";490;1;0,118;9,44;1;0,118;9,44\n"
@@ -599,6 +584,7 @@ test "a margin of 2 leaves only the middle of a window of 4" with scenarios {
       ],
       ["1,492,sawlog", "2,432,sawlog", "3,432,sawlog"],
     )
+    write_prices(three_grades)
     expect run_command("{inputs} --margin 2 --table stems") == stems_table([
       "3,pine,11.61,13.61,2.00,0.00,0.00,0.00,2.00", "1,pine,13.61,13.61,0.00,0.00,0.00,0.00,0.00",
       "2,pine,11.60,11.60,0.00,0.00,0.00,0.00,0.00",
@@ -616,6 +602,7 @@ test "a margin of 1 leaves out a window's ends, but a grade with no overlength i
       ],
       [],
     )
+    write_prices(three_grades)
     expect run_command("{inputs} --margin 1 --table logs") == logs_table([
       "pine,butt log,490,0,0.000,0.00,1,0.301,31.35",
       "pine,sawlog,430,0,0.000,0.00,1,0.152,11.62",
@@ -624,16 +611,6 @@ test "a margin of 1 leaves out a window's ends, but a grade with no overlength i
       "pine,waste,,0,0.702,0.00,0,0.020,0.00",
     ])
   })
-}
-
-fn write_sawlog_prices(lengths_cm: Str, overlength_cm: Int, eur_per_m3: Str) {
-  write_file(
-    "prices",
-    """
-      [\{"species": "pine", "name": "sawlog", "lengths_cm": [{lengths_cm}],
-        "overlength_cm": {overlength_cm}, "prices": [\{"top_mm": 150, "eur_per_m3": [{eur_per_m3}]}]}]
-      """,
-  )
 }
 
 test "a grade's margin is at most half its overlength" with scenarios {
@@ -645,7 +622,9 @@ test "a grade's margin is at most half its overlength" with scenarios {
       ],
       [],
     )
-    write_sawlog_prices("430", 5, "76")
+    write_prices([
+      Listing { ..sawlog, lengths_cm: [430], overlength_cm: 5, prices: [from_top(150, [76])] },
+    ])
     expect run_command("{inputs} --margin 10 --table stems") == stems_table([
       "1,pine,0.00,25.62,25.62,0.00,25.62,0.00,0.00",
       "2,pine,0.00,25.52,25.52,0.00,25.52,0.00,0.00", "3,pine,0.00,0.00,0.00,0.00,0.00,0.00,0.00",
@@ -664,6 +643,7 @@ test "the causes are worked out with the margin" with scenarios {
       ],
       ["1,492,sawlog", "2,492,sawlog", "3,490,sawlog", "4,434,sawlog", "5,490,sawlog"],
     )
+    write_prices(three_grades)
     expect run_command("{inputs} --margin 2 --table stems") == stems_table([
       "5,pine,24.11,31.35,7.24,7.24,0.00,0.00,0.00", "3,pine,3.81,8.84,5.03,0.00,0.00,5.03,0.00",
       "4,pine,11.66,13.61,1.95,0.00,0.00,0.00,1.95", "2,pine,9.58,10.80,1.22,0.00,1.22,0.00,0.00",
@@ -675,7 +655,7 @@ test "the causes are worked out with the margin" with scenarios {
 test "windows that overlap each count by themselves" with scenarios {
   with_tool(() => {
     write_day(["1,pine,0,330\n1,pine,434,300", "2,pine,0,330\n2,pine,440,300"], [])
-    write_sawlog_prices("430, 433", 4, "76, 80")
+    write_prices([Listing { ..sawlog, lengths_cm: [430, 433], prices: [from_top(150, [76, 80])] }])
     expect run_command("{inputs} --margin 2 --table logs") == logs_table([
       "pine,sawlog,430,0,0.000,0.00,1,0.335,25.53", "pine,sawlog,433,0,0.000,0.00,1,0.338,27.08",
       "pine,waste,,0,0.679,0.00,0,0.004,0.00",
@@ -689,6 +669,7 @@ test "a margin of 0 allows the whole window, and is the default" with scenarios 
       ["1,pine,0,230\n1,pine,494,190", "2,pine,0,230\n2,pine,490,190"],
       ["1,492,sawlog", "2,432,sawlog"],
     )
+    write_prices(three_grades)
     expect run_command("{inputs} --margin 0 --table stems") == stems_table([
       "2,pine,11.60,13.55,1.95,0.00,0.00,0.00,1.95", "1,pine,13.61,13.66,0.05,0.00,0.00,0.00,0.05",
     ])
@@ -702,6 +683,7 @@ test "logs at the very end of their windows lose nothing by the margin" with sce
       ["1,pine,0,230\n1,pine,494,190", "2,pine,0,230\n2,pine,490,190"],
       ["1,494,sawlog", "2,490,sawlog"],
     )
+    write_prices(three_grades)
     expect run_command("{inputs} --margin 2 --table stems") == stems_table([
       "1,pine,13.66,13.66,0.00,0.00,0.00,0.00,0.00", "2,pine,13.55,13.55,0.00,0.00,0.00,0.00,0.00",
     ])
@@ -717,20 +699,10 @@ test "--margin takes a whole number from 0 to 15000, once" with scenarios {
   })
 }
 
-// A sawlog of 490 to 494 cm and pulpwood of 270 to 560 cm, each with these defect limits.
-fn sawlog_and_pulpwood(sawlog_limits: Str = "", pulpwood_limits: Str = `"rot": 0`) -> Text {
-  """
-    \{"species": "pine", "name": "sawlog", "lengths_cm": [490], "overlength_cm": 4,
-      "max_defect_cm": \{{sawlog_limits}}, "prices": [\{"top_mm": 150, "eur_per_m3": [80]}]},
-    \{"species": "pine", "name": "pulpwood", "lengths_cm": [270], "overlength_cm": 290,
-      "max_defect_cm": \{{pulpwood_limits}}, "prices": [\{"top_mm": 60, "eur_per_m3": [30]}]}
-    """
-}
-
 test "a defect that's misspelled in one grade is named" with scenarios {
   with_tool(() => {
     write_day(["1,pine,0,230\n1,pine,500,190"], ["1,500,pulpwood"], ["1,crook,200,210"])
-    write_file("prices", "[{sawlog_and_pulpwood(`"crok": 20`, `"crook": 560`)}]")
+    write_prices([sawlog.allowing([("crok", 20)]), pulpwood.allowing([("crook", 560)])])
     expect run_command("{inputs} --table stems") == CommandResult {
       ..stems_table(["1,pine,5.18,5.18,0.00,0.00,0.00,0.00,0.00"]),
       stderr: no_zones("crok"),
@@ -740,17 +712,16 @@ test "a defect that's misspelled in one grade is named" with scenarios {
 
 test "defects without zones are named once each, and a stem that isn't shown counts"
     with scenarios {
-  grades = sawlog_and_pulpwood(
-    `"Sweep": 20, "crook": 20`,
-    `"rot": 150, "Blue stain": 560, "sweep": 560, "crook": 560`,
-  )
   with_tool(() => {
     write_day(
       ["1,pine,0,230\n1,pine,500,190", "2,pine,0,140\n2,pine,500,100"],
       ["1,500,pulpwood", "2,500,pulpwood"],
       ["1,crook,200,210", "2,rot,0,50"],
     )
-    write_file("prices", "[{grades}]")
+    write_prices([
+      sawlog.allowing([("Sweep", 20), ("crook", 20)]),
+      pulpwood.allowing([("rot", 150), ("Blue stain", 560), ("sweep", 560), ("crook", 560)]),
+    ])
     expect run_command("{inputs} --table stems --worst 1") == CommandResult {
       ..stems_table(["1,pine,5.18,13.69,8.51,0.00,0.00,0.00,8.51"]),
       stderr: no_zones("sweep, blue stain"),
@@ -773,16 +744,15 @@ test "on a day with zones, a defect that's in only one of the files is named" (
   limits: [Flaws; 3],
 ) with scenarios {
   // No stem can be cut for the first two grades, but they count too.
-  var grades = List<Text>(), listed = List<Text>()
+  var grades = List<Listing>(), listed = List<Text>()
   for n, (species, price) in [("birch", 80), ("pine", 0), ("pine", 80)] {
-    var entries = Map<Text, Text>()
+    var entries = Map<Text, (Text, Int)>()
     for flaw in limits[n] {
-      entries[flaw.kind] = "\"{flaw.typed}\": {10 * n}"
+      entries[flaw.kind] = (flaw.typed, 10 * n)
       listed.push_unique(flaw.kind)
     }
 
-    written = "\"max_defect_cm\": \{{entries.values().join(", ")}}, \"prices\""
-    grades.push(listing(species, "grade {n}", 150, price).replace(`"prices"`, written))
+    grades.push(listing(species, "grade {n}", 150, price).allowing(entries.values()))
   }
 
   var rows = List<Text>(), found = List<Text>(), warnings = ""
@@ -806,7 +776,7 @@ test "on a day with zones, a defect that's in only one of the files is named" (
   if not found.is_empty() and not unused.is_empty() { warnings.add(no_zones(unused.join(", "))) }
   with_tool(() => {
     write_day(["0,pine,0,200\n0,pine,500,180", "1,pine,0,200\n1,pine,500,180"], [], rows)
-    write_file("prices", "[{grades.join(", ")}]")
+    write_prices(grades)
     expect run_command("{inputs} --worst 1 -o day.svg") == CommandResult { stderr: warnings }
     expect not saved_chart().contains("no zones")
   })
@@ -825,7 +795,7 @@ test "a log of hers may stay while the rest is cut anew with the margin" with sc
       ],
       ["1,rot,490,500"],
     )
-    write_file("prices", "[{sawlog_and_pulpwood()}]")
+    write_prices([sawlog, pulpwood])
     expect run_command("{inputs} --margin 2 --table stems") == stems_table([
       "1,pine,40.20,55.52,15.32,0.00,0.00,0.00,15.32",
       "3,pine,27.42,39.28,11.86,0.00,0.00,0.00,11.86", "2,pine,5.13,13.69,8.56,8.56,0.00,0.00,0.00",
@@ -840,7 +810,7 @@ test "a reject may stay without the margin, as the dearest grade that it meets" 
       ["1,490,butt log", "2,490,butt log\n2,8,waste\n2,500,butt log"],
       ["2,rot,490,500"],
     )
-    write_file("prices", "[{listing("pine", "butt log", 240, 104)}, {sawlog_and_pulpwood()}]")
+    write_prices([butt_log, sawlog, pulpwood])
     expect run_command("{inputs} --margin 2 --table stems") == stems_table([
       "2,pine,9.59,25.44,15.85,0.00,0.00,15.85,0.00", "1,pine,5.08,13.55,8.47,0.00,0.00,8.47,0.00",
     ])
@@ -851,7 +821,7 @@ test "a reject may stay without the margin, as the dearest grade that it meets" 
 fn run_with_notes(first: Str, second: Str) -> CommandResult {
   write_day(["1,pine,0,300\n1,pine,1000,200"], [])
   write_file("cuts", "stem,length_cm,grade,note\n1,492,sawlog,{first}\n1,492,sawlog,{second}\n")
-  write_file("prices", "[{sawlog_and_pulpwood()}]")
+  write_prices([sawlog, pulpwood])
   run_command("{inputs} --table stems")
 }
 
@@ -863,23 +833,18 @@ test "ditto marks are a mistake, but other quoted notes aren't" with scenarios {
   })
 }
 
-// Runs an uncut pine against these grades, after a sawlog that has no price under 180 mm.
-fn run_with_max_diameter(readings: Text, mm: Int, others: [Text] = []) -> CommandResult {
-  sawlog = """
-    \{"species": "pine", "name": "sawlog", "lengths_cm": [490], "overlength_cm": 4,
-      "prices": [\{"top_mm": 150, "eur_per_m3": [0]}, \{"top_mm": 180, "eur_per_m3": [80]}]}
-    """
-  write_day([readings], [])
-  write_file("prices", "[{([with_max_diameter(sawlog, mm)] + others).join(", ")}]")
-  run_command("{inputs} --table stems")
-}
-
 test "a grade's maximum has to reach its first top that has a price" with scenarios {
-  turned_off = with_max_diameter(listing("pine", "butt log", 240, 0), 100)
+  thick = Listing { ..sawlog, prices: [from_top(150, [0]), from_top(180, [80])] }
+  turned_off = Listing { ..butt_log, max_diameter_mm: 100, prices: [from_top(240, [0])] }
   with_tool(() => {
-    expect run_with_max_diameter("1,pine,0,180\n1,pine,500,180", 180, [turned_off])
+    write_day(["1,pine,0,180\n1,pine,500,180"], [])
+    write_prices([Listing { ..thick, max_diameter_mm: 180 }, turned_off])
+    expect run_command("{inputs} --table stems")
       == stems_table(["1,pine,0.00,10.05,10.05,0.00,10.05,0.00,0.00"])
-    expect run_with_max_diameter("1,pine,0,300\n1,pine,1000,200", 160) == refused(
+
+    write_day(["1,pine,0,300\n1,pine,1000,200"], [])
+    write_prices([Listing { ..thick, max_diameter_mm: 160 }])
+    expect run_command("{inputs} --table stems") == refused(
       1,
       "prices: pine sawlog has a max_diameter_mm of 160, which is under its first priced top_mm of 180",
     )
