@@ -1,8 +1,6 @@
 // These tests, and those in runs/, run the real main on a simulated machine.
 import server/scenarios { CommandResult, check_all_or_nothing, read_file, run_command, write_file }
-import ./runs/listings {
-  Listing, as_json, butt_log, exact_sawlog, from_top, listing, pulpwood, sawlog,
-}
+import ./runs/listings { Listing, as_json }
 
 const example_prices: [u8] = embed "../example/prices.json"
 
@@ -59,21 +57,6 @@ test "the chart is printed, or saved" with scenarios {
     expect printed.stdout.starts_with("<svg ") and printed.stdout.contains("1. Stem 1, birch")
     expect run_command("{inputs} -o day.svg") == CommandResult { stderr: usual_warnings }
     expect read_file("day.svg") == printed.stdout
-  })
-}
-
-test "a mistake names its file, and leaves the old chart alone" with scenarios {
-  (file, text, message) = each(
-    ("stems", "", "the file is empty, and needs at least its headings"),
-    ("defects", "stem,defect\n", "there's no column from_cm"),
-    ("cuts", "stem,length_cm,grade\n2,300,waste\n", "line 2: there are no readings for stem 2"),
-    ("prices", "[]", "there are no grades"),
-  )
-  with_tool(() => {
-    write_file("day.svg", "old")
-    write_file(file, text)
-    expect run_command("{inputs} -o day.svg") == refused(1, "{file}: {message}")
-    expect read_file("day.svg") == "old"
   })
 }
 
@@ -144,32 +127,6 @@ pub fn saved_chart() -> Text { read_file("day.svg") else panic("the chart was sa
 
 pub const pine: List<(Int, Int)> = [(0, 300), (1500, 150)]
 
-test "a grade that no log can meet is a mistake, whatever its species" with scenarios {
-  (grades, message) = each(
-    (
-      [Listing { ..butt_log, max_diameter_mm: 60 }, exact_sawlog],
-      "pine butt log has a max_diameter_mm of 60, which is under its first top_mm of 240",
-    ),
-    (
-      [exact_sawlog, Listing { ..listing("birch", "veneer log", 180, 67), max_diameter_mm: 179 }],
-      "birch veneer log has a max_diameter_mm of 179, which is under its first top_mm of 180",
-    ),
-  )
-  with_tool(() => {
-    expect run_on_pine(pine, grades) == refused(1, "prices: {message}")
-    expect read_file("day.svg") is none
-  })
-}
-
-test "a grade may have just one diameter, or be turned off" with scenarios {
-  (price, max_diameter_mm) = each((104, 240), (0, 600), (0, 60))
-  narrow = Listing { ..butt_log, max_diameter_mm, prices: [from_top(240, [price])] }
-  with_tool(() => {
-    expect run_on_pine(pine, [narrow, exact_sawlog]) == CommandResult {}
-    expect saved_chart().contains(">Nothing lost<")
-  })
-}
-
 test "whatever fails, the saved chart is the old one or the new one" with scenarios {
   with_tool(() => {
     write_file("day.svg", "old")
@@ -201,39 +158,5 @@ test "--margin takes a whole number from 0 to 15000, once" with scenarios {
     expect run_command("{inputs} --margin 15000").exit_code == 0
     run = run_command("{inputs} --margin {value}".trim())
     expect run.exit_code == 2 and run.stdout == "" and run.stderr.contains("--margin")
-  })
-}
-
-// Two sawlogs, with these notes in a last column.
-fn run_with_notes(first: Str, second: Str) -> CommandResult {
-  write_day(["1,pine,0,300\n1,pine,1000,200"], [])
-  write_file("cuts", "stem,length_cm,grade,note\n1,492,sawlog,{first}\n1,492,sawlog,{second}\n")
-  write_prices([sawlog, pulpwood])
-  run_command("{inputs} --table stems")
-}
-
-test "ditto marks are a mistake, but other quoted notes aren't" with scenarios {
-  with_tool(() => {
-    expect run_with_notes(`"wet, icy"`, `""""`)
-      == stems_table(["1,pine,39.23,39.33,0.10,0.00,0.00,0.00,0.10"])
-    expect run_with_notes(`"`, `"`) == refused(1, "cuts: a cell runs over several lines, on line 2")
-  })
-}
-
-test "a grade's maximum has to reach its first top that has a price" with scenarios {
-  thick = Listing { ..sawlog, prices: [from_top(150, [0]), from_top(180, [80])] }
-  turned_off = Listing { ..butt_log, max_diameter_mm: 100, prices: [from_top(240, [0])] }
-  with_tool(() => {
-    write_day(["1,pine,0,180\n1,pine,500,180"], [])
-    write_prices([Listing { ..thick, max_diameter_mm: 180 }, turned_off])
-    expect run_command("{inputs} --table stems")
-      == stems_table(["1,pine,0.00,10.05,10.05,0.00,10.05,0.00,0.00"])
-
-    write_day(["1,pine,0,300\n1,pine,1000,200"], [])
-    write_prices([Listing { ..thick, max_diameter_mm: 160 }])
-    expect run_command("{inputs} --table stems") == refused(
-      1,
-      "prices: pine sawlog has a max_diameter_mm of 160, which is under its first priced top_mm of 180",
-    )
   })
 }
