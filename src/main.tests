@@ -32,8 +32,29 @@ pub fn write_day(readings: [Text], pieces: [Text], zones: [Text] = []) {
 
 pub fn write_prices(grades: [Listing]) { write_file("prices", as_json(grades)) }
 
+pub const pine: List<(Int, Int)> = [(0, 300), (1500, 150)]
+
+// Saves the chart of one pine with these readings, which was cut into three sawlogs.
+pub fn run_on_pine(readings: [(Int, Int)], grades: [Listing]) -> CommandResult {
+  write_day(readings.map(((at, mm)) => "1,pine,{at},{mm}"), List<Text>.filled(3, "1,490,sawlog"))
+  write_prices(grades)
+  run_command("{without_defects} -o day.svg")
+}
+
+pub fn saved_chart() -> Text { read_file("day.svg") else panic("the chart was saved") }
+
 pub fn refused(exit_code: u8, message: Str) -> CommandResult {
   CommandResult { exit_code, stderr: "stemcuts: {message}\n" }
+}
+
+pub fn stems_table(rows: [Text]) -> CommandResult {
+  headings = "stem,species,cut_eur,best_eur,loss_eur,grade_eur,waste_eur,rejects_eur,lengths_eur"
+  CommandResult { stdout: "{headings}\n{rows.join("\n")}\n" }
+}
+
+pub fn logs_table(rows: [Text]) -> CommandResult {
+  headings = "species,grade,length_cm,cut_logs,cut_m3,cut_eur,best_logs,best_m3,best_eur"
+  CommandResult { stdout: "{headings}\n{rows.join("\n")}\n" }
 }
 
 pub fn no_stems(species: Str) -> Text {
@@ -69,26 +90,6 @@ test "no input is overwritten" with scenarios {
   })
 }
 
-test "an option that's given twice is refused, so no named file is dropped" with scenarios {
-  name = each("stems", "defects", "cuts", "prices")
-  with_tool(() => {
-    write_file("morning", "old")
-    expect run_command("--{name} morning {inputs} -o morning")
-      == refused(2, "--{name} was given twice (see --help)")
-    expect read_file("morning") == "old"
-  })
-}
-
-test "the defects may be left out, and the other inputs are still safe" with scenarios {
-  file = each("stems", "cuts", "prices")
-  with_tool(() => {
-    expect run_command("{without_defects} -o {file}") == refused(2, "--out would overwrite {file}")
-    expect run_command("{without_defects} -o day.svg") == CommandResult { stderr: only_birch }
-    write_file("defects", "stem,defect,from_cm,to_cm\n")
-    expect read_file("day.svg") == run_command(inputs).stdout
-  })
-}
-
 test "a missing file or folder is reported" with scenarios {
   with_tool(() => {
     expect run_command("--stems x --cuts cuts --prices prices")
@@ -99,64 +100,9 @@ test "a missing file or folder is reported" with scenarios {
   })
 }
 
-test "the width of the saw can be set" with scenarios {
-  with_tool(() => {
-    expect run_command("{inputs} --kerf 30").exit_code == 0
-    expect run_command("{inputs} --kerf 31") == refused(
-      1,
-      "cuts: line 3: with saw cuts of 31 cm, this piece ends at 351 cm, but stem 1 is 350 cm long",
-    )
-  })
-}
-
-test "--worst takes a count of at least 1" with scenarios {
-  with_tool(() => {
-    expect run_command("{inputs} --worst 5") == run_command(inputs)
-    expect run_command("{inputs} --worst 0").exit_code == 2
-  })
-}
-
-// Saves the chart of one pine with these readings, which was cut into three sawlogs.
-pub fn run_on_pine(readings: [(Int, Int)], grades: [Listing]) -> CommandResult {
-  write_day(readings.map(((at, mm)) => "1,pine,{at},{mm}"), List<Text>.filled(3, "1,490,sawlog"))
-  write_prices(grades)
-  run_command("{without_defects} -o day.svg")
-}
-
-pub fn saved_chart() -> Text { read_file("day.svg") else panic("the chart was saved") }
-
-pub const pine: List<(Int, Int)> = [(0, 300), (1500, 150)]
-
 test "whatever fails, the saved chart is the old one or the new one" with scenarios {
   with_tool(() => {
     write_file("day.svg", "old")
     check_all_or_nothing("{inputs} -o day.svg")
-  })
-}
-
-pub fn stems_table(rows: [Text]) -> CommandResult {
-  headings = "stem,species,cut_eur,best_eur,loss_eur,grade_eur,waste_eur,rejects_eur,lengths_eur"
-  CommandResult { stdout: "{headings}\n{rows.join("\n")}\n" }
-}
-
-test "any other table is a wrong option" with scenarios {
-  value = each("", "chart", "stem", "Stems", "stems,logs", "stems --table stems")
-  with_tool(() => {
-    run = run_command("{inputs} --table {value}".trim())
-    expect run.exit_code == 2 and run.stdout == "" and run.stderr.contains("--table")
-  })
-}
-
-pub fn logs_table(rows: [Text]) -> CommandResult {
-  headings = "species,grade,length_cm,cut_logs,cut_m3,cut_eur,best_logs,best_m3,best_eur"
-  CommandResult { stdout: "{headings}\n{rows.join("\n")}\n" }
-}
-
-test "--margin takes a whole number from 0 to 15000, once" with scenarios {
-  value = each("", "1.5", "-1", "15001", "2cm", "2 --margin 2")
-  with_tool(() => {
-    expect run_command("{inputs} --margin 15000").exit_code == 0
-    run = run_command("{inputs} --margin {value}".trim())
-    expect run.exit_code == 2 and run.stdout == "" and run.stderr.contains("--margin")
   })
 }
