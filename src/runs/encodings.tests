@@ -1,6 +1,6 @@
 // Files in UTF-8, Latin-1 and UTF-16.
 import server/scenarios { read_file, run_command, write_file }
-import ../main { inputs, refused, with_tool }
+import ../main { inputs, refused, stems, with_tool }
 import ./listings { Listing, as_json, pulpwood }
 
 test "Finnish names match between Latin-1 and UTF-8, with or without its mark" with scenarios {
@@ -37,6 +37,13 @@ test "a file that's saved as UTF-16 is refused as such" with scenarios {
     expect run_command("{inputs} -o day.svg")
       == refused(1, "{file}: the file is UTF-16, so save it as UTF-8")
     expect read_file("day.svg") is none
+  })
+}
+
+test "UTF-16 with no mark isn't recognized" with scenarios {
+  with_tool(() => {
+    write_file("stems", utf16(stems, is_big_endian: each(false, true))[2..])
+    expect run_command(inputs) == refused(1, "stems: there's no column stem")
   })
 }
 

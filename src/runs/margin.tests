@@ -152,3 +152,18 @@ test "a reject may stay without the margin, as the dearest grade that it meets" 
     ])
   })
 }
+
+test "a tie goes to a log that has the margin, unless her own plan is as good" with scenarios {
+  pole = Listing { name: "pole", lengths_cm: [392], prices: [from_top(150, [100])] }
+  with_tool(() => {
+    write_day(
+      ["1,pine,0,200\n1,pine,490,200", "2,pine,0,200\n2,pine,490,200"],
+      ["1,490,pulpwood", "2,490,sawlog"],
+    )
+    write_prices([sawlog, pole, pulpwood])
+    expect run_command("{inputs} --margin 2 --table logs") == logs_table([
+      "pine,sawlog,490,1,0.153,12.31,1,0.153,12.31", "pine,pole,392,0,0.000,0.00,1,0.123,12.31",
+      "pine,pulpwood,270,1,0.153,4.61,0,0.000,0.00", "pine,waste,,0,0.000,0.00,0,0.030,0.00",
+    ])
+  })
+}

@@ -20,19 +20,38 @@ test "a mistake names its file, and leaves the old chart alone" with scenarios {
   })
 }
 
-// Two sawlogs, with these notes in a last column.
-fn run_with_notes(first: Str, second: Str) -> CommandResult {
+// Runs one pine of 10 m with these cuts, which have a last column of notes.
+fn run_with_noted_cuts(rows: [Text]) -> CommandResult {
   write_day(["1,pine,0,300\n1,pine,1000,200"], [])
-  write_file("cuts", "stem,length_cm,grade,note\n1,492,sawlog,{first}\n1,492,sawlog,{second}\n")
+  write_file("cuts", "stem,length_cm,grade,note\n{rows.join("\n")}\n")
   write_prices([sawlog, pulpwood])
   run_command("{inputs} --table stems")
 }
 
 test "ditto marks are a mistake, but other quoted notes aren't" with scenarios {
   with_tool(() => {
-    expect run_with_notes(`"wet, icy"`, `""""`)
+    expect run_with_noted_cuts([`1,492,sawlog,"wet, icy"`, `1,492,sawlog,""""`])
       == stems_table(["1,pine,39.23,39.33,0.10,0.00,0.00,0.00,0.10"])
-    expect run_with_notes(`"`, `"`) == refused(1, "cuts: a cell runs over several lines, on line 2")
+    expect run_with_noted_cuts([`1,492,sawlog,"`, `1,492,sawlog,"`])
+      == refused(1, "cuts: a cell runs over several lines, on line 2")
+  })
+}
+
+test "a mistake above ditto marks is reported first" with scenarios {
+  with_tool(() => {
+    expect run_with_noted_cuts(["2,492,sawlog,", `1,492,sawlog,"`, `1,492,sawlog,"`])
+      == refused(1, "cuts: line 2: there are no readings for stem 2")
+  })
+}
+
+test "a piece can't go past the top, or be an offcut of 0 cm" with scenarios {
+  with_tool(() => {
+    expect run_with_noted_cuts(["1,494,sawlog,", "1,506,pulpwood,"]) == refused(
+      1,
+      "cuts: line 3: with saw cuts of 1 cm, this piece ends at 1001 cm, but stem 1 is 1000 cm long",
+    )
+    expect run_with_noted_cuts(["1,494,sawlog,", "1,0,waste,", "1,494,sawlog,"])
+      == refused(1, "cuts: length_cm: must be at least 1, on line 3")
   })
 }
 

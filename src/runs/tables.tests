@@ -1,9 +1,10 @@
 // What `--table` writes.
 import server/scenarios { CommandResult, read_file, run_command, write_file }
 import ../main {
-  inputs, logs_table, refused, stems_table, usual_warnings, with_tool, write_day, write_prices,
+  inputs, logs_table, refused, stems_table, usual_warnings, with_tool, without_defects, write_day,
+  write_prices,
 }
-import ./listings { Listing, listing, three_grades }
+import ./listings { Listing, listing, pulpwood, sawlog, three_grades }
 
 // The first four stems each lose by one cause, and the fifth loses nothing.
 fn write_five_pines() {
@@ -130,6 +131,20 @@ test "only semicolons in the stems file make a table Finnish" with scenarios {
   })
 }
 
+test "an untidy stems file with tabs gets a table with commas" with scenarios {
+  with_tool(() => {
+    write_file(
+      "stems",
+      "\t\t\r\nDiameter_mm\tnote\tSTEM\tposition_cm\tSpecies\r\n140\twet, icy\tA1\t1000\tPINE\r\n"
+        + " \t\r\n260\t\ta1\t0\tpine\r\n220\t\tA1\t400\tPine\r\n",
+    )
+    write_file("cuts", "stem;length_cm;grade\na1;492;Sawlog\n;;\nA1;400;PULPWOOD\n")
+    write_prices([sawlog, pulpwood])
+    expect run_command("{without_defects} --table stems")
+      == stems_table(["A1,pine,20.17,20.75,0.58,0.00,0.00,0.00,0.58"])
+  })
+}
+
 test "a Finnish logs table has a mark, semicolons and decimal commas" with scenarios {
   with_tool(() => {
     write_day([], ["1,490,tukki; a"])
@@ -147,6 +162,17 @@ test "a Finnish logs table has a mark, semicolons and decimal commas" with scena
         + "mänty;kuitu, tuore;300;0;0,000;0,00;1;0,039;1,19\n"
         + "mänty;waste;;0;0,039;0,00;0;0,000;0,00\n",
     }
+  })
+}
+
+test "a species and a grade are written in lower case, with ss for ß" with scenarios {
+  with_tool(() => {
+    write_day(["1,Weißtanne,0,200\n1,Weißtanne,490,200"], ["1,490,Großholz"])
+    write_prices([listing("Weißtanne", "Großholz", 150, 80)])
+    expect run_command("{inputs} --table logs") == logs_table([
+      "weisstanne,grossholz,490,1,0.153,12.31,1,0.153,12.31",
+      "weisstanne,waste,,0,0.000,0.00,0,0.000,0.00",
+    ])
   })
 }
 

@@ -112,6 +112,21 @@ test "a doubt is printed as a warning, and written in the chart" with scenarios 
   })
 }
 
+test "a defect that no grade lists is kept out of every log, with a warning" with scenarios {
+  with_tool(() => {
+    write_day(
+      ["1,pine,0,240\n1,pine,1000,160"],
+      ["1,492,sawlog", "1,492,sawlog"],
+      ["1,metal,495,497", "1,rot,999,1000"],
+    )
+    write_prices([sawlog, pulpwood])
+    expect run_command("{inputs} --table stems") == CommandResult {
+      ..stems_table(["1,pine,14.97,25.12,10.15,0.00,0.00,10.09,0.06"]),
+      stderr: "stemcuts: warning: stem 1: The price list never mentions metal, so no log may have any.\n",
+    }
+  })
+}
+
 test "a defect that's misspelled in one grade is named" with scenarios {
   with_tool(() => {
     write_day(["1,pine,0,230\n1,pine,500,190"], ["1,500,pulpwood"], ["1,crook,200,210"])
