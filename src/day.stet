@@ -4,6 +4,7 @@ import unicode
 import ./grade { Grade }
 import ./price_list
 import ./profile { Cm, Mm, Reading, Readings }
+import ./sheet { BadRow }
 import ./stem { Stem, Zone }
 import ./tree { PieceLength, Tree }
 
@@ -21,9 +22,12 @@ CutRow is csv.Csv
 // What's known of a stem before it's cut.
 data Measured { name: Text, species: Text, readings: List<Reading> = [], zones: List<Zone> = [] }
 
-// Returns the trees in the order in which `stems` first names them.
-pub fn parse(stems: Str, defects: Str?, cuts: Str, grades: [Grade], kerf: Cm) -> List<Tree> {
-  var measured = parse_stems(stems)
+// The trees are in the order in which the stems table first names them.
+pub data Day { trees: List<Tree>, stems_separator: csv.Separator }
+
+pub fn parse(stems: Str, defects: Str?, cuts: Str, grades: [Grade], kerf: Cm) -> Day {
+  var measured = Map<Text, Measured>()
+  stems_separator = add_stems(edit measured, stems)
   if defects is some(text) { add_defects(edit measured, text) }
 
   var trees = Map<Text, Tree>()
@@ -33,17 +37,12 @@ pub fn parse(stems: Str, defects: Str?, cuts: Str, grades: [Grade], kerf: Cm) ->
   }
 
   add_cuts(edit trees, cuts)
-  trees.values()
+  Day { trees: trees.values(), stems_separator }
 }
 
-// The separator with which `parse` reads this stems table.
-pub fn stems_separator(stems: Str) -> csv.Separator {
-  separator_of(with_blank_rows_emptied(stems), csv.column_names<StemRow>())
-}
-
-fn parse_stems(text: Str) -> Map<Text, Measured> {
-  var stems = Map<Text, Measured>()
-  for_each_row<StemRow>(:stems, text, row => {
+// Returns the table's separator.
+fn add_stems(edit stems: Map<Text, Measured>, text: Str) -> csv.Separator {
+  separator = for_each_row<StemRow>(:stems, text, row => {
     key = unicode.name_key(row.stem)
     species = unicode.name_key(row.species)
     if key.is_empty() or species.is_empty() {
@@ -69,7 +68,7 @@ fn parse_stems(text: Str) -> Map<Text, Measured> {
     }
   }
 
-  stems
+  separator
 }
 
 fn flaw_in(sorted: [Reading]) -> Text? {
@@ -83,7 +82,7 @@ fn flaw_in(sorted: [Reading]) -> Text? {
 }
 
 fn add_defects(edit stems: Map<Text, Measured>, text: Str) {
-  for_each_row<DefectRow>(:defects, text, row => {
+  _ = for_each_row<DefectRow>(:defects, text, row => {
     edit stem = stems.get(unicode.name_key(row.stem)) else fail unmeasured(row.stem)
     kind = unicode.name_key(row.defect)
     length = stem.readings[stem.readings.size - 1].at
@@ -100,7 +99,7 @@ fn add_defects(edit stems: Map<Text, Measured>, text: Str) {
 }
 
 fn add_cuts(edit trees: Map<Text, Tree>, text: Str) {
-  for_each_row<CutRow>(:cuts, text, row => {
+  _ = for_each_row<CutRow>(:cuts, text, row => {
     edit felled = trees.get(unicode.name_key(row.stem)) else fail unmeasured(row.stem)
     cut(edit felled, row.length_cm, unicode.name_key(row.grade)) catch tree.PastTheTop { end } {
       fail BadRow {
@@ -121,96 +120,15 @@ fn cut(edit felled: Tree, length: PieceLength, grade_name: Str) {
   felled.cut_log(length, position)
 }
 
-data BadRow { reason: Text }
-
 fn unmeasured(stem: Str) -> BadRow { BadRow { reason: "there are no readings for stem {stem}" } }
 
-fn for_each_row<T: csv.Csv + Owned>(table: Table, text: Str, handle: fn(T) fails BadRow) {
-  if text.is_blank() {
-    fail Mistake { table, message: "the file is empty, and needs at least its headings" }
+// Returns the table's separator.
+fn for_each_row<T: csv.Csv + Owned>(
+  table: Table,
+  text: Str,
+  handle: fn(T) fails BadRow,
+) -> csv.Separator {
+  sheet.for_each_row<T>(text, handle) catch sheet.Mistake { message } {
+    fail Mistake { table, message }
   }
-
-  rows = with_blank_rows_emptied(text)
-  separator = separator_of(rows, csv.column_names<T>())
-  broken = first_broken_line(rows, separator)
-
-  {
-    var reader = csv.named_reader(rows, separator)
-    refuse_broken_line(table, broken, reached: reader.line)
-    reader.rename_columns(column_name)
-    for column in csv.column_names<T>() {
-      if not reader.names.has(column) {
-        fail Mistake { table, message: "there's no column {column}" }
-      }
-    }
-
-    while reader.next() {
-      refuse_broken_line(table, broken, reached: reader.line)
-      if reader.row.all(cell => cell.is_blank()) { continue }
-      handle(reader.decode<T>(csv.RecordOptions { trim_cells: true })) catch BadRow { reason } {
-        fail Mistake { table, message: "line {reader.line}: {reason}" }
-      }
-    }
-  } catch e {
-    match e {
-      Mistake(mistake) => fail mistake
-      csv.ParseError(problem) => {
-        // A cell that takes in the next row often leaves its own malformed, but it's the cause.
-        if problem.kind != :unclosed_quote { refuse_broken_line(table, broken, problem.line) }
-        fail Mistake { table, message: "{problem}" }
-      }
-      csv.RecordError(problem) => fail Mistake { table, message: "{problem}" }
-    }
-  }
-}
-
-// The line on which the first row begins that has a line break in a cell. CSV allows those, so two
-// stray quotes would make one cell of all the rows between them.
-fn first_broken_line(rows: Str, separator: csv.Separator) -> Int? {
-  rows.lines().find_where(line => has_broken_cell(line, separator)).map(index => index + 1)
-}
-
-// A quoted cell is still open at the end of this line, or has a lone carriage return.
-fn has_broken_cell(line: Str, separator: csv.Separator) -> Bool {
-  if line.count(`"`) % 2 == 0 and not line.has('\r') { return false }
-
-  parsed = csv.rows(line, separator) catch problem { return problem.kind == :unclosed_quote }
-  parsed.any(row => row.any(cell => cell.has('\r')))
-}
-
-// This waits until the line is reached, so that an earlier mistake is reported first.
-fn refuse_broken_line(table: Table, broken: Int?, reached: Int) {
-  if broken is some(line) and line <= reached {
-    fail Mistake { table, message: "a cell runs over several lines, on line {line}" }
-  }
-}
-
-fn column_name(heading: Str) -> Text { heading.trim().lower_ascii() }
-
-// Takes any separator that a spreadsheet writes, since a Finnish one uses semicolons. An unused
-// column can mislead the guess, so that gives way to one that finds more of the headings.
-fn separator_of(text: Str, columns: [Text]) -> csv.Separator {
-  separators: [csv.Separator; 5] = [csv.guess_separator(text), ',', ';', '\t', '|']
-  separators.max_by(separator => columns_found(text, separator, columns))
-    else panic("there are separators")
-}
-
-fn columns_found(text: Str, separator: csv.Separator, columns: [Text]) -> Int {
-  var reader = csv.reader(text, separator)
-  _ = reader.next() catch csv.ParseError(_) { return 0 }
-  columns.count(column => reader.row.any(heading => column_name(heading) == column))
-}
-
-const spaces_and_separators = ascii_set(" \t\r,;|")
-
-// The reader skips an empty line, but would take one that has spaces or separators for a row, or
-// for the headings. Each line keeps its number.
-fn with_blank_rows_emptied(text: Str) -> Text {
-  var rows = ""
-  for line in text.trim_prefix("\u{feff}").split('\n') {
-    if not line.bytes.all(byte => spaces_and_separators.has(byte)) { rows.add(line) }
-    rows.push('\n')
-  }
-
-  rows
 }

@@ -6,7 +6,7 @@ const defects = "stem,defect,from_cm,to_cm\nA1,rot,0,30\n"
 const cuts = "stem,length_cm,grade\nA1,30,waste\nA1,500,sawlog\n"
 
 fn parse_day(stems_text: Str, defects_text: Str?, cuts_text: Str) -> List<Tree> {
-  parse(stems_text, defects_text, cuts_text, [sawlog(), pulp()], 1)
+  parse(stems_text, defects_text, cuts_text, [sawlog(), pulp()], 1).trees
 }
 
 test "the three tables make a tree" {
@@ -267,7 +267,7 @@ test "each row of a mixed-up day goes to its own stem" (
     used[Int(name)] = end + kerf
   }
 
-  trees = parse(stems_text, defects_text, cuts_text, grades, kerf)
+  trees = parse(stems_text, defects_text, cuts_text, grades, kerf).trees
   names = Set.of(shuffled.map(row => row.0)).keys()
   expect trees.map(felled => felled.name) == names.map(name => "{name.name}")
   for i, name in names {

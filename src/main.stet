@@ -1,10 +1,9 @@
 // stemcuts reads a day's files, and writes its chart or a table.
 import cli
-import csv
 import io
 import system
 import ./chart
-import ./day
+import ./day { Day }
 import ./doubts
 import ./grade { Grade }
 import ./price_list
@@ -12,7 +11,6 @@ import ./profile { Cm }
 import ./review
 import ./tables
 import ./tally
-import ./tree { Tree }
 
 type Table = stems | logs
 
@@ -104,17 +102,13 @@ fn read_prices(file: cli.File) -> List<Grade> {
   }
 }
 
-data Day { trees: List<Tree>, stems_separator: csv.Separator }
-
 fn read_day(options: Options, grades: [Grade]) -> Day {
   stems = read_text(options.stems)
   defects: Text? = if options.defects is some(file) { read_text(file) } else { none }
   cuts = read_text(options.cuts)
-  trees = day.parse(stems, defects, cuts, grades, options.kerf) catch e {
+  day.parse(stems, defects, cuts, grades, options.kerf) catch e {
     fail mistake(options.file_of(e.table), e.message)
   }
-
-  Day { trees, stems_separator: day.stems_separator(stems) }
 }
 
 fn Options.file_of(self, table: day.Table) -> cli.File {
