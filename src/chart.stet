@@ -2,6 +2,7 @@
 import ./doubts
 import ./grade { Grade }
 import ./header
+import ./page
 import ./palette { Palette }
 import ./panel { Layout }
 import ./review { Review, is_largest_first }
@@ -53,5 +54,5 @@ pub fn draw(
     y += drawn.height + gap
   }
 
-  svg.document("Stem profiles and cuts", panel.page_width, y, body)
+  svg.document("Stem profiles and cuts", page.width, y, body)
 }

@@ -1,7 +1,7 @@
 // Draws the top of the chart: the day's totals, and a legend.
 import markup
+import ./page { Block, text_left, text_right }
 import ./palette { Palette }
-import ./panel { Panel, text_left, text_right }
 import ./plan
 import ./review { Review }
 import ./svg { Area, Point }
@@ -11,7 +11,7 @@ const legend_top = 84
 const legend_line_height = 20
 
 // The totals are for all the reviews, even if the chart shows only the first few.
-pub fn draw(reviews: [Review], shown: Int, palette: Palette) -> Panel {
+pub fn draw(reviews: [Review], shown: Int, palette: Palette) -> Block {
   actual = reviews.sum(review => plan.value(review.tree.logs))
   loss = reviews.sum(review => review.loss)
   stems = reviews.size.with_noun("stem", "stems")
@@ -31,12 +31,12 @@ pub fn draw(reviews: [Review], shown: Int, palette: Palette) -> Panel {
     svg.text("totals", text_left, 62.0, totals),
     legend.shapes,
   ])
-  Panel { shapes, height: legend.height }
+  Block { shapes, height: legend.height }
 }
 
 data Entry { name: Text, swatch: Html }
 
-fn draw_legend(palette: Palette) -> Panel {
+fn draw_legend(palette: Palette) -> Block {
   box = Area { left: 0.0, top: 0.0, width: 16.0, height: 12.0 }
   stroke = [Point { x: 0.0, y: 6.0 }, Point { x: 16.0, y: 6.0 }]
   entries = palette.colors.map((name, color) => Entry {
@@ -66,5 +66,5 @@ fn draw_legend(palette: Palette) -> Panel {
     x += width + 16.0
   }
 
-  Panel { shapes, height: y + 14 }
+  Block { shapes, height: y + 14 }
 }

@@ -1,6 +1,7 @@
 // Draws one tree: its diameter along its length, and under that a band for each plan.
 import markup
 import ./causes { Cause, Causes }
+import ./page { Block, text_left, text_right }
 import ./palette { Palette }
 import ./plan { Log }
 import ./review { Review }
@@ -9,9 +10,6 @@ import ./svg { Area, Point }
 import ./tree { Tree }
 import ./words { euros }
 
-pub const page_width = 1200
-
-const card_left = 16.0
 const plot_left = 84.0
 const plot_width = 900.0
 const plot_top = 56.0
@@ -19,8 +17,6 @@ const plot_bottom = 166.0
 const band_height = 36.0
 const actual_top = 190.0
 const suggested_top = 232.0
-pub const text_left = 32.0
-pub const text_right = 1168.0
 const height_without_remarks = 282
 const remark_height = 18
 const small_font = 10.5
@@ -34,18 +30,12 @@ fn Layout.area(self, start: Int, end: Int, top: F64, height: F64) -> Area {
   Area { left: @x(start), top, width: @x(end) - @x(start), height }
 }
 
-pub data Panel { shapes: Html, height: Int }
-
-pub fn card_area(height: Int) -> Area {
-  Area { left: card_left, top: 0.0, width: F64(page_width) - 2.0 * card_left, height: F64(height) }
-}
-
-pub fn draw(review: Review, place: Int, doubts: [Text], layout: Layout) -> Panel {
+pub fn draw(review: Review, place: Int, doubts: [Text], layout: Layout) -> Block {
   tree = review.tree
   remarks = tree.rejects.map(reject => words.reject_remark(tree, reject)) + doubts
   height = height_without_remarks + remark_height * remarks.size
   var shapes = Html.join([
-    svg.rectangle("card", card_area(height)),
+    svg.rectangle("card", page.card_area(height)),
     svg.text(
       "heading",
       text_left,
@@ -71,7 +61,7 @@ pub fn draw(review: Review, place: Int, doubts: [Text], layout: Layout) -> Panel
     shapes.add(svg.text("bad", plot_left, F64(baseline), remark))
   }
 
-  Panel { shapes, height }
+  Block { shapes, height }
 }
 
 fn draw_loss(cents: Int) -> Html {

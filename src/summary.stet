@@ -1,8 +1,8 @@
 // Draws the cards above the panels, which cover the whole day.
 import markup
 import ./causes { Cause }
+import ./page { Block, text_left }
 import ./palette { Palette }
-import ./panel { Panel, text_left }
 import ./price_list
 import ./review { Review }
 import ./svg { Area }
@@ -17,7 +17,7 @@ const cause_height = 22
 const meanings_left = 100.0
 const cause_bars_left = 420.0
 
-pub fn draw_causes(reviews: [Review]) -> Panel {
+pub fn draw_causes(reviews: [Review]) -> Block {
   loss = reviews.sum(review => review.loss)
   var shapes: Html = "", y = rows_top
   for cause in Cause.all {
@@ -73,7 +73,7 @@ fn pairs_of(tally: Tally, palette: Palette) -> List<Pair> {
 data Scale { names_right: F64, full_cm3: Int }
 
 // A card for each species.
-pub fn draw_volumes(tallies: [Tally], palette: Palette) -> List<Panel> {
+pub fn draw_volumes(tallies: [Tally], palette: Palette) -> List<Block> {
   var scale = Scale { names_right: text_left, full_cm3: 0 }
   for pair in tallies.flat_map(tally => pairs_of(tally, palette)) {
     scale.names_right =
@@ -109,14 +109,14 @@ fn draw_pair(pair: Pair, species_cm3: Int, scale: Scale) -> Html {
 
 fn volume(cm3: Int) -> Text { "{words.cubic_meters(cm3).with_commas()} m³" }
 
-fn on_card(title: Str, rows: Html, rows_bottom: Int) -> Panel {
+fn on_card(title: Str, rows: Html, rows_bottom: Int) -> Block {
   height = rows_bottom + 6
   shapes = Html.join([
-    svg.rectangle("summary", panel.card_area(height)),
+    svg.rectangle("summary", page.card_area(height)),
     svg.text("summary-title", text_left, 27.0, title),
     rows,
   ])
-  Panel { shapes, height }
+  Block { shapes, height }
 }
 
 // A bar of `full` would reach all the way to the right. The label follows the bar, so that it can
