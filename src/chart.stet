@@ -5,12 +5,10 @@ import ./header
 import ./page
 import ./palette { Palette }
 import ./panel { Layout }
-import ./review { Review, is_largest_first }
+import ./review { Count, Review, is_largest_first }
 import ./summary
 import ./svg
 import ./tally { Tally }
-
-pub type Count = Int where it >= 1
 
 const gap = 12
 

@@ -8,7 +8,7 @@ import ./doubts
 import ./grade { Grade }
 import ./price_list
 import ./profile { Cm }
-import ./review
+import ./review { Count }
 import ./tables
 import ./tally
 
@@ -16,15 +16,15 @@ type Table = stems | logs
 
 // Draws an SVG chart of each felled tree, with the logs that were cut and the most valuable ones.
 data Options {
-  stems: cli.File,      // CSV: stem, species, position_cm, diameter_mm
-  defects: cli.File?,   // CSV: stem, defect, from_cm, to_cm
-  cuts: cli.File,       // CSV: stem, length_cm, grade, in order from the butt
-  prices: cli.File,     // JSON: the grades, with their limits and prices
-  kerf: Cm = 1,         // the width of a saw cut
-  margin: Cm = 0,       // how far inside both ends of its window a suggested length has to be
-  worst: chart.Count?,  // draw only the N stems with the largest losses
-  table: Table?,        // write this table as CSV, in place of the chart
-  out: cli.File?,       // save the chart or the table here, and don't print it
+  stems: cli.File,     // CSV: stem, species, position_cm, diameter_mm
+  defects: cli.File?,  // CSV: stem, defect, from_cm, to_cm
+  cuts: cli.File,      // CSV: stem, length_cm, grade, in order from the butt
+  prices: cli.File,    // JSON: the grades, with their limits and prices
+  kerf: Cm = 1,        // the width of a saw cut
+  margin: Cm = 0,      // how far inside both ends of its window a suggested length has to be
+  worst: Count?,       // draw only the N stems with the largest losses
+  table: Table?,       // write this table as CSV, in place of the chart
+  out: cli.File?,      // save the chart or the table here, and don't print it
 }
 
 Options is cli.Cli {

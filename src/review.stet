@@ -55,6 +55,9 @@ pub fn Review.new(take tree: Tree, margin: Cm) -> Review {
   Review { tree, margin, suggested, loss, causes: split }
 }
 
+// How many of the largest losses she asks to see.
+pub type Count = Int where it >= 1
+
 pub spec fn is_largest_first(reviews: [Review]) -> Bool {
   every i in 1..reviews.size { reviews[i - 1].loss >= reviews[i].loss }
 }

@@ -1,10 +1,9 @@
 // Writes the day's results as CSV, for a spreadsheet.
 import csv
-import ./chart { Count }
 import ./grade { Euros }
 import ./plan
 import ./price_list
-import ./review { Review, is_largest_first }
+import ./review { Count, Review, is_largest_first }
 import ./tally { Amount, Tally }
 import ./words
 
