@@ -8,8 +8,8 @@ import ./sheet { BadRow }
 import ./stem { Stem, Zone }
 import ./tree { PieceLength, Tree }
 
-pub type Table = stems | defects | cuts
-pub data Mistake { table: Table, message: Text }
+pub type InputTable = stems | defects | cuts
+pub data Mistake { table: InputTable, message: Text }
 
 data StemRow { stem: Text, species: Text, position_cm: Cm, diameter_mm: Mm }
 data DefectRow { stem: Text, defect: Text, from_cm: Cm, to_cm: Cm }
@@ -124,7 +124,7 @@ fn unmeasured(stem: Str) -> BadRow { BadRow { reason: "there are no readings for
 
 // Returns the table's separator.
 fn for_each_row<T: csv.Csv + Owned>(
-  table: Table,
+  table: InputTable,
   text: Str,
   handle: fn(T) fails BadRow,
 ) -> csv.Separator {

@@ -24,8 +24,8 @@ test "a stem may have no cuts, and be of a species that nobody buys" {
 }
 
 // The message for a day in which one table has been edited.
-pub fn refusal(table: Table, before: Str, after: Str) -> Text {
-  texts = [(Table.stems, stems), (Table.defects, defects), (Table.cuts, cuts)].map(
+pub fn refusal(table: InputTable, before: Str, after: Str) -> Text {
+  texts = [(InputTable.stems, stems), (InputTable.defects, defects), (InputTable.cuts, cuts)].map(
     ((each, text)) => {
       if each == table { text.replace(before, after) } else { "{text}" }
     }

@@ -6,7 +6,7 @@ import ./stem { Stem, defect_length, volume_mm3 }
 pub type Euros = Decimal(2)
 pub type Price = Euros where 0 <= it <= 100_000
 
-pub type Lengths = List<Cm>
+pub type ListedLengths = List<Cm>
   where it.size > 0 and it[0] > 0 and every i in 1..it.size { it[i - 1] < it[i] },
     "must list at least one length above 0, in rising order"
 
@@ -21,7 +21,7 @@ pub type PriceRows = List<PriceRow>
 pub data Grade {
   species: Text,
   name: Text,
-  lengths_cm: Lengths,
+  lengths_cm: ListedLengths,
   overlength_cm: Cm = 0,                 // how much longer than a listed length a log may be
   max_diameter_mm: Mm? = none,           // anywhere along the log
   max_defect_cm: Map<Text, Cm> = Map(),  // a kind that isn't listed isn't allowed

@@ -12,19 +12,19 @@ import ./review { Count }
 import ./tables
 import ./tally
 
-type Table = stems | logs
+type OutputTable = stems | logs
 
 // Draws an SVG chart of each felled tree, with the logs that were cut and the most valuable ones.
 data Options {
-  stems: cli.File,     // CSV: stem, species, position_cm, diameter_mm
-  defects: cli.File?,  // CSV: stem, defect, from_cm, to_cm
-  cuts: cli.File,      // CSV: stem, length_cm, grade, in order from the butt
-  prices: cli.File,    // JSON: the grades, with their limits and prices
-  kerf: Cm = 1,        // the width of a saw cut
-  margin: Cm = 0,      // how far inside both ends of its window a suggested length has to be
-  worst: Count?,       // draw only the N stems with the largest losses
-  table: Table?,       // write this table as CSV, in place of the chart
-  out: cli.File?,      // save the chart or the table here, and don't print it
+  stems: cli.File,      // CSV: stem, species, position_cm, diameter_mm
+  defects: cli.File?,   // CSV: stem, defect, from_cm, to_cm
+  cuts: cli.File,       // CSV: stem, length_cm, grade, in order from the butt
+  prices: cli.File,     // JSON: the grades, with their limits and prices
+  kerf: Cm = 1,         // the width of a saw cut
+  margin: Cm = 0,       // how far inside both ends of its window a suggested length has to be
+  worst: Count?,        // draw only the N stems with the largest losses
+  table: OutputTable?,  // write this table as CSV, in place of the chart
+  out: cli.File?,       // save the chart or the table here, and don't print it
 }
 
 Options is cli.Cli {
@@ -111,7 +111,7 @@ fn read_day(options: Options, grades: [Grade]) -> Day {
   }
 }
 
-fn Options.file_of(self, table: day.Table) -> cli.File {
+fn Options.file_of(self, table: day.InputTable) -> cli.File {
   match table {
     :stems => @stems
     :defects => @defects else panic("only a file that was given has mistakes")

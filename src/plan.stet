@@ -36,11 +36,11 @@ pub spec fn wasted_in(logs: [Log], kerf: Int, from: Int, to: Int) -> Int {
 }
 
 // Where a stem's length went, in centimeters.
-pub data Lengths { logs: Int, saw_cuts: Int, waste: Int }
+pub data LengthSplit { logs: Int, saw_cuts: Int, waste: Int }
 
 // Accounts for every centimeter of a stem. The saw takes `kerf` at each end of a log, or what's
 // there if that's less, as at the butt or where two logs share a cut. The rest is waste.
-pub fn lengths(logs: [Log], length: Cm, kerf: Cm) -> Lengths {
+pub fn lengths(logs: [Log], length: Cm, kerf: Cm) -> LengthSplit {
   proved require fits(logs, length, kerf)
   claim result.logs + result.saw_cuts + result.waste == length
   claim result.logs == logs.sum(log => log.end - log.start)
@@ -51,7 +51,7 @@ pub fn lengths(logs: [Log], length: Cm, kerf: Cm) -> Lengths {
   // Neighboring logs have a whole cut between them, and no log takes more than two.
   claim max(logs.size - 1, 0) * kerf <= result.saw_cuts <= 2 * logs.size * kerf
 
-  var total = Lengths { logs: 0, saw_cuts: 0, waste: 0 }, reached = 0
+  var total = LengthSplit { logs: 0, saw_cuts: 0, waste: 0 }, reached = 0
   for done, log in logs {
     invariant reached == if done == 0 { 0 } else { logs[done - 1].end }
     invariant max(done - 1, 0) * kerf <= total.saw_cuts <= max(2 * done - 1, 0) * kerf
@@ -70,7 +70,7 @@ pub fn lengths(logs: [Log], length: Cm, kerf: Cm) -> Lengths {
   total
 }
 
-fn Lengths.add_gap(edit self, gap: Int, saw_takes: Int) {
+fn LengthSplit.add_gap(edit self, gap: Int, saw_takes: Int) {
   sawn = min(gap, saw_takes)
   @saw_cuts += sawn
   @waste += gap - sawn

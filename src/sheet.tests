@@ -1,5 +1,5 @@
 // The sheets here are the day's three tables.
-import ./day { Few, Table, cuts, defects, parse_day, refusal, stems }
+import ./day { Few, InputTable, cuts, defects, parse_day, refusal, stems }
 
 test "a spreadsheet's habits make no difference" {
   untidy = "\u{feff}Diameter_mm;note;Stem ;species;position_cm\r\n180;x;A1;PINE;1000\r\n;;;;\r\n 200;;a1;Pine;0\r\n"
@@ -67,7 +67,7 @@ table Typed | text: Str {
 }
 
 test "no row is swallowed, whatever is typed in an unused column" (notes: [Typed; 3]) {
-  table = each(Table.all)
+  table = each(InputTable.all)
   place = each(0, 1, 3)
   ending = each("\n", "\r\n", "\r")
   two_zones = "{defects}A1,crook,600,610\n"
@@ -89,7 +89,7 @@ test "no row is swallowed, whatever is typed in an unused column" (notes: [Typed
 }
 
 test "a line break in any cell is a mistake, on the line where its row begins" {
-  table = each(Table.all)
+  table = each(InputTable.all)
   (row, column) = (each(0, 1), each(0, 2, 3))
   line_break = each("\n", "\r\n", "\r", "\n;\n")
   (separator, blank_lines) = each((",", 0), (";", 2))
