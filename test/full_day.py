@@ -135,10 +135,10 @@ def is_near(drawn, exact):
                for got, wanted in zip(drawn, exact, strict=True) for a, b in zip(got, wanted))
 
 
-def check_picture(panel, stem, actual, best):
+def check_picture(panel, stem, actual, best, longest):
     """Every shape is where its numbers say, on the day's length scale and its own diameter scale."""
     def x(cm):
-        return PLOT_LEFT + PLOT_WIDTH * cm / LONGEST
+        return PLOT_LEFT + PLOT_WIDTH * cm / longest
 
     def covers(css_class, stretches):
         drawn = [(float(box.get("x")), float(box.get("width"))) for box in shapes(panel, css_class)]
@@ -179,7 +179,7 @@ def check_causes(panel, stem, loss):
     return [shown.get(cause, 0) for cause in CAUSES]
 
 
-def add_up(stem, plan, logs):
+def add_up(amounts, stem, plan, logs):
     """Counts the logs of plan 0 (cut) or 1 (best) in `amounts`."""
     waste = amounts[stem.species, "waste", ""][plan]
     waste[1] += stem.cm3(0, stem.length)
@@ -191,11 +191,8 @@ def add_up(stem, plan, logs):
             waste[1] -= stem.cm3(start, end)
 
 
-def check(panel, stem):
+def check_plans(panel, stem, actual, best):
     """Returns both plans' values, the loss and its causes."""
-    stem.measure()
-    actual, best = drawn_logs(panel)
-    check_picture(panel, stem, actual, best)
     assert [(start, end, cents) for start, end, _, cents in actual] == [
         (start, end, stem.paid(start, end, name)) for start, end, name in stem.cuts
         if name != "waste"]
@@ -216,8 +213,6 @@ def check(panel, stem):
     assert values[1] >= sum(max(stem.offers(*log[:2]).values(), default=0) for log in actual)
     [loss] = texts(panel, "heading right bad") + texts(panel, "heading right good")
     assert cents_in(loss) == values[1] - values[0] >= 0
-    add_up(stem, 0, actual)
-    add_up(stem, 1, best)
     return [*values, cents_in(loss), *check_causes(panel, stem, cents_in(loss))]
 
 
@@ -256,7 +251,7 @@ def table(name):
 
 rng = random.Random(1)
 stems = {str(number): Stem(rng) for number in range(STEMS)}
-LONGEST = max(stem.length for stem in stems.values())
+longest = max(stem.length for stem in stems.values())
 write("stems.csv", "stem,species,position_cm,diameter_mm",
       ((name, stem.species, *reading) for name, stem in stems.items() for reading in stem.readings))
 write("defects.csv", "stem,defect,from_cm,to_cm",
@@ -274,7 +269,13 @@ rows, summaries, bottom = [], [], 0
 for panel in chart.findall(SVG + "g"):
     for heading in texts(panel, "heading"):
         name = re.search(r"Stem (\d+),", heading)[1]
-        rows.append([name, stems[name].species, *check(panel, stems.pop(name))])
+        stem = stems.pop(name)
+        stem.measure()
+        actual, best = drawn_logs(panel)
+        check_picture(panel, stem, actual, best, longest)
+        rows.append([name, stem.species, *check_plans(panel, stem, actual, best)])
+        add_up(amounts, stem, 0, actual)
+        add_up(amounts, stem, 1, best)
     if shapes(panel, "summary"):
         assert not rows, "the summary isn't above the panels"
         summaries.append(panel)
