@@ -32,15 +32,13 @@ Reading the files and the options:
 - Readings and defect zones may come in any order. Two readings at one position are a mistake.
 - The first mistake stops the run. A piece or a zone that goes past its stem's top is one, and so is
   a stem with no readings, or a grade that the price list doesn't have for that species.
-- A length may be up to 150 m, a diameter up to 15 m, and a price up to €100,000 per m³.
 - No option may be given twice.
 
 Values and plans:
 - Volume is added up a centimeter at a time, as cut cones with π as 355/113. Each is rounded down to
   a cubic millimeter, and the log to a cubic centimeter.
 - A log's overlength is paid for too, so the best plan often uses all of it that the margin allows.
-- A reading that's too thin lowers the stem above it.
-- A stem with no cuts was all wasted. One of a species that has no grades is worth nothing.
+- A stem of a species that has no grades is worth nothing.
 - Overlapping zones of one defect count once. A log may end exactly where a zone begins.
 - Where less than a kerf is left beside a log, as at the very top, the saw takes just that.
 - A suggestion that keeps logs of mine leaves out any worthless ones.

@@ -9,6 +9,10 @@ inputs="--stems stems.csv --defects defects.csv --cuts cuts.csv --prices prices.
 "$PROGRAM" $inputs | cmp - day.svg
 [ "$(grep -c "class='card'" day.svg)" = 6 ]
 
+# README.md shows the whole table as it's printed.
+"$PROGRAM" $inputs --table stems 2>&1 | sed 's/^/    /' > printed
+sed -n '/^It prints:$/,/^[A-Z]/p' "$(dirname "$0")"/../README.md | grep '^    ' | cmp - printed
+
 "$PROGRAM" --help | grep -q usage
 
 # An input isn't overwritten through a link to it, either.
