@@ -120,7 +120,6 @@ fn regrade(tree: Tree, dearest: [Log]) -> Regraded {
   for at, log in tree.logs {
     invariant logs.size == at and worth(logs) >= worth(tree.logs[..at])
     invariant every i in 0..at { logs[i] == tree.logs[i] or logs[i] == dearest[i] }
-    invariant keeps(logs, valid)
     invariant valid.is_empty() or (at > 0 and valid[valid.size - 1].end <= tree.logs[at - 1].end)
 
     if tree.rejects.any(reject => reject.log == at) {

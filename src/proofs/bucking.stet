@@ -58,8 +58,6 @@ proof fn adds_log(search: Search, below: Int, kept: [Log], at: Int) {
       worth(rival) <= below + kept[at].cents
     }
   } by {
-    in_order(rival, search.stem.length, search.kerf)
-    in_order(kept, search.stem.length, search.kerf)
     spec lower = rival[..rival.size - 1]
     prove lies_within(lower, 0, kept[at].start - search.kerf)
     prove search.is_rival(lower, kept[..at])
