@@ -100,8 +100,8 @@ pub fn Stem.volume_cm3(self, start: Cm, end: Cm) -> Int {
 }
 
 // Returns a kind of defect of which start..end has more centimeters than `limits` allows. A kind
-// that isn't listed there isn't allowed at all.
-pub fn Stem.excess_defect(self, start: Cm, end: Cm, limits: Map<Text, Cm>) -> Str? {
+// that isn't listed there isn't allowed at all. It's inline, since the search asks it of every log.
+pub inline fn Stem.excess_defect(self, start: Cm, end: Cm, limits: Map<Text, Cm>) -> Str? {
   require start <= end <= @length
   claim (result is none) == every zone in @zones {
     defect_length(@zones, zone.kind, start, end) <= (limits.get(zone.kind) else 0)
